@@ -1,0 +1,58 @@
+// A volume's header, as FORMAT.md lays it out.
+must not panic
+
+import crc
+import ./layout { BlockCount, block_size }
+
+const magic = "VOLSPLT1"
+const checksum_at = 44
+
+pub type Slot = Int where 0 <= it <= 1
+
+pub data Header {
+  blocks: BlockCount,
+  slot_blocks: BlockCount,
+  slot: Slot,
+  tables_bytes: Size,
+  tables_checksum: u32,
+}
+
+pub fn Header.data_start(self) -> Int { layout.data_start(@slot_blocks) }
+
+pub fn Header.spare_slot(self) -> Slot { 1 - @slot }
+
+pub fn Header.slot_start(self, slot: Slot) -> Int { layout.header_blocks + slot * @slot_blocks }
+
+// Whether the slots lie inside the volume, and the tables inside a slot.
+fn Header.is_possible(self) -> Bool {
+  @data_start() <= @blocks and @tables_bytes <= @slot_blocks * block_size
+}
+
+pub fn Header.encode(self) -> List<u8> {
+  var block = List.filled(block_size, u8(0))
+  block[..magic.size].copy_from(magic)
+  block.store_le32(8, u32(@blocks))
+  block.store_le32(12, u32(@slot_blocks))
+  block.store_le32(16, u32(@slot))
+  block.store_le64(20, u64(@tables_bytes))
+  block.store_le32(28, @tables_checksum)
+  block.store_le32(checksum_at, crc.crc32c(0, block[..checksum_at]))
+  block
+}
+
+// Returns none if the block isn't a header, or is a damaged one.
+pub fn decode(block: [u8]) -> Header? {
+  claim if result is some(header) { header.is_possible() }
+
+  if block.size != block_size or not block.starts_with(magic) { return none }
+  if block.load_le32(checksum_at) != crc.crc32c(0, block[..checksum_at]) { return none }
+  header = Header {
+    blocks: block.load_le32(8),
+    slot_blocks: block.load_le32(12),
+    slot: try Slot.of(block.load_le32(16)),
+    tables_bytes: try Size.of(try Int.of(block.load_le64(20))),
+    tables_checksum: block.load_le32(28),
+  }
+
+  if header.is_possible() { header } else { none }
+}
