@@ -22,3 +22,18 @@ Blocks 0 and 1 each hold a copy, and a reader takes the first whose checksum is 
 | 28 | 4 | the checksum of the tables |
 | 32 | 12 | zeros |
 | 44 | 4 | the checksum of the 44 bytes above |
+
+## Catalog
+The catalog has the number of files (4 bytes), the number of entries (4), the files, and then the
+entries. Its size doesn't depend on where the blocks lie.
+
+A **file** is its size in bytes (8), the checksum of its contents (4), and the number of each of its
+blocks in order (4 each). Its last block is padded with zeros.
+
+An **entry** is one name in a folder: the index of that folder's entry (4), a kind (1), the index of
+a file, or 0 for a folder (4), the size of the name (2), and the name in UTF-8. Kind 0 is a file and
+kind 1 is a folder. Several entries may name one file, as hard links do, and every file has a name.
+
+Entry 0 is the root, which has no name and is its own parent. The rest come after their parents, and
+are sorted by parent and then by name, so each folder's directory is one sorted run. A name isn't
+empty, `.` or `..`, and has no `/` or zero byte.

@@ -1,0 +1,65 @@
+// A volume's files, and the tree of names that lead to them.
+
+pub data File { size: Size, checksum: u32, blocks: List<u32> }
+
+// A file's case holds its index in the catalog's files.
+pub type Kind = file(u32) | folder
+
+pub data Entry { parent: u32, name: Text, kind: Kind }
+
+// The entries are in the order that FORMAT.md gives: the root, and then by parent and name.
+pub data Catalog { files: List<File>, entries: List<Entry> }
+
+// Builds the tree from paths such as "a/b", in any order. Each one's folder has to be among them.
+pub fn of_paths(take files: List<File>, paths: [(Text, Kind)]) -> Catalog {
+  var directories = Map<Text, List<(Text, Kind)>>()
+  for (path, kind) in paths {
+    (before, after) = path.cut_last('/')
+    (folder, name) = if after is some(last) { ("/{before}", last) } else { ("", before) }
+    directories.get_or_insert(folder, []).push((name, kind))
+  }
+
+  var entries: List<Entry> = [Entry { parent: 0, name: "", kind: :folder }]
+  var folders = Deque<(Text, u32)>()
+  folders.push_back(("", 0))
+  while folders.pop_front() is some((folder, parent)) {
+    var directory = directories.swap_remove(folder) else continue
+    directory.sort_by(named => named.0[..])
+    for (name, kind) in take directory {
+      if kind is :folder { folders.push_back(("{folder}/{name}", u32(entries.size))) }
+      entries.push(Entry { parent, name, kind })
+    }
+  }
+
+  if not directories.is_empty() { panic("a path's folder wasn't listed") }
+  Catalog { files, entries }
+}
+
+// Returns the index of the entry at this path. Every path starts at the root, with a slash or not.
+pub fn Catalog.find(self, path: Str) -> Size? {
+  var at: Size = 0
+  for name in path.split('/') {
+    if name != "" and name != "." { at = try @find_in(at, name) }
+  }
+
+  at
+}
+
+fn Catalog.find_in(self, folder: Size, name: Str) -> Size? {
+  at = @entries.partition_point(entry => (Int(entry.parent), entry.name[..]) < (Int(folder), name))
+  entry = try @entries.get(at)
+  if entry.parent == folder and entry.name == name { at } else { none }
+}
+
+pub fn Catalog.path(self, index: Size) -> Text {
+  var names = List<Str>(), at = index
+  while at != 0 {
+    names.push(@entries[at].name)
+    at = @entries[at].parent
+  }
+
+  names.reverse()
+  "/" + names.join("/")
+}
+
+pub fn Catalog.data_blocks(self) -> Size { @files.sum(file => file.blocks.size) }

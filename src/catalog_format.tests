@@ -1,0 +1,53 @@
+fn sample() -> Catalog {
+  catalog.of_paths(
+    [File { size: 4097, checksum: 9, blocks: [7, 5] }],
+    [("a", :folder), ("b", :file(0)), ("a/é", :file(0))],
+  )
+}
+
+fn decode_with(index: Size, entry: Entry) -> Catalog {
+  var contents = sample()
+  contents.entries[index] = entry
+  decode(encode(contents))
+}
+
+test "the format, worked by hand" {
+  bytes = concat([
+    [1, 0, 0, 0, 4, 0, 0, 0],
+    [1, 16, 0, 0, 0, 0, 0, 0, 9, 0, 0, 0, 7, 0, 0, 0, 5, 0, 0, 0],
+    [0, 0, 0, 0, 1, 0, 0, 0, 0, 0, 0],
+    [0, 0, 0, 0, 1, 0, 0, 0, 0, 1, 0, 'a'],
+    [0, 0, 0, 0, 0, 0, 0, 0, 0, 1, 0, 'b'],
+    [1, 0, 0, 0, 0, 0, 0, 0, 0, 2, 0, 0xc3, 0xa9],
+  ])
+  expect encode(sample()) == bytes and decode(bytes) == sample()
+}
+
+test "a catalog of the wrong size is refused" {
+  bytes = encode(sample())
+  for size in 0..bytes.size { expect decode(bytes[..size]) fails :short_catalog }
+  expect decode(bytes + [0]) fails :long_catalog
+}
+
+test "a catalog that isn't a tree of names is refused" {
+  expect decode(encode(Catalog { files: [], entries: [] })) fails :bad_root
+  expect decode_with(0, Entry { parent: 0, name: "", kind: :file(0) }) fails :bad_root
+  expect decode_with(3, Entry { parent: 3, name: "c", kind: :folder }) fails :bad_parent
+  expect decode_with(3, Entry { parent: 2, name: "c", kind: :folder }) fails :bad_parent
+  expect decode_with(3, Entry { parent: 0, name: "b", kind: :folder }) fails :unsorted
+  expect decode_with(3, Entry { parent: 1, name: "c", kind: :file(1) }) fails :missing_file
+  for name in ["", ".", "..", "x/y", "x\0"] {
+    expect decode_with(3, Entry { parent: 1, name, kind: :folder }) fails :bad_name
+  }
+}
+
+test "a file with no name is refused" {
+  expect decode(encode(catalog.of_paths(sample().files, []))) fails :unnamed_file
+}
+
+test "whatever is accepted has just one encoding" (position: u8, byte: u8) {
+  var bytes = encode(sample())
+  bytes[Int(position) % bytes.size] = byte
+  contents = decode(bytes) catch _ { return }
+  expect encode(contents) == bytes
+}

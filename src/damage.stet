@@ -1,0 +1,13 @@
+// The ways in which a volume can break the rules in FORMAT.md.
+
+pub table Damage | message: Str {
+  short_catalog  | "its catalog is cut short"
+  long_catalog   | "there are extra bytes after its catalog"
+  bad_root       | "it has no root folder"
+  bad_kind       | "an entry is neither a file nor a folder"
+  bad_name       | "an entry has an impossible name"
+  bad_parent     | "an entry isn't in a folder"
+  unsorted       | "a folder's names are repeated or out of order"
+  missing_file   | "a name leads to no file"
+  unnamed_file   | "a file has no name"
+}
