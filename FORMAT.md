@@ -23,6 +23,13 @@ Blocks 0 and 1 each hold a copy, and a reader takes the first whose checksum is 
 | 32 | 12 | zeros |
 | 44 | 4 | the checksum of the 44 bytes above |
 
+## Tables
+The tables are the free map and then the catalog. Zeros fill the rest of their slot.
+
+The **free map** has a bit for each block of the volume, lowest bit first, padded with zeros to a
+whole byte. A bit is 1 for a header, a slot or a file's block, and 0 for a free block. A file's blocks
+are data blocks of this volume, and no block is used twice.
+
 ## Catalog
 The catalog has the number of files (4 bytes), the number of entries (4), the files, and then the
 entries. Its size doesn't depend on where the blocks lie.

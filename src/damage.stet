@@ -1,6 +1,10 @@
 // The ways in which a volume can break the rules in FORMAT.md.
 
 pub table Damage | message: Str {
+  bad_tables     | "its tables don't match their checksum"
+  stray_block    | "a file points outside its data blocks"
+  reused_block   | "a block is used twice"
+  wrong_free_map | "its free map doesn't match its files"
   short_catalog  | "its catalog is cut short"
   long_catalog   | "there are extra bytes after its catalog"
   bad_root       | "it has no root folder"
