@@ -1,6 +1,8 @@
 // The ways in which a volume can break the rules in FORMAT.md.
 
 pub table Damage | message: Str {
+  no_header      | "it has no valid header"
+  truncated      | "the image ends before it does"
   bad_tables     | "its tables don't match their checksum"
   stray_block    | "a file points outside its data blocks"
   reused_block   | "a block is used twice"

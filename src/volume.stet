@@ -1,0 +1,123 @@
+// Reads and writes the blocks of one volume in an image file.
+import io
+import ./catalog { Catalog }
+import ./damage { Damage }
+import ./header { Header, Slot }
+import ./layout { block_size }
+import ./tables
+
+// The most blocks of files' data that are in memory at once.
+pub const buffer_blocks = 256
+
+// start is the block of the image at which the volume begins. Other numbers are the volume's own.
+pub data Volume { image: read io.File, start: Size, header: Header }
+
+pub fn open(image: io.File, start: Size) -> Volume {
+  for copy_at in start..start + layout.header_blocks {
+    block = image.read_exact(copy_at * block_size, block_size) else break
+    head = header.decode(block) else continue
+    if (start + head.blocks) * block_size > image.size() { fail Damage.truncated }
+    return Volume { image, start, header: head }
+  }
+
+  fail Damage.no_header
+}
+
+// Returns the block of the image that comes after this volume.
+pub fn Volume.end(self) -> Size { @start + @header.blocks }
+
+// Every access goes through here, so none can reach a neighboring volume.
+fn Volume.offset(self, first: Int, bytes: Size) -> Int {
+  require 0 <= first, first * block_size + bytes <= @header.blocks * block_size
+
+  (@start + first) * block_size
+}
+
+fn Volume.read_run(self, first: Int, edit into: [u8]) {
+  if @image.read_at(@offset(first, into.size), edit into) < into.size { fail Damage.truncated }
+}
+
+fn Volume.write_run(self, first: Int, bytes: [u8]) {
+  @image.write_at(@offset(first, bytes.size), bytes)
+}
+
+// Returns the index at which the run of consecutive numbers that starts at `from` ends.
+fn run_end(blocks: [u32], from: Size) -> Size {
+  var end = from + 1
+  while end < blocks.size and Int(blocks[end]) == Int(blocks[end - 1]) + 1 { end += 1 }
+  end
+}
+
+// Passes on the blocks' contents in order, a buffer at a time, with the index of its first block.
+pub fn Volume.read_blocks<E>(
+  self,
+  blocks: [u32],
+  visit: fn(Size, [u8]) fails E | io.Error | Damage,
+) {
+  var buffer = List.filled(min(blocks.size, buffer_blocks) * block_size, u8(0))
+  for first in 0..blocks.size by buffer_blocks {
+    batch = blocks[first..].first_items(buffer_blocks)
+    var at: Size = 0
+    while at < batch.size {
+      end = run_end(batch, at)
+      @read_run(batch[at], edit buffer[at * block_size..end * block_size])
+      at = end
+    }
+
+    visit(first, buffer[..batch.size * block_size])
+  }
+}
+
+pub fn Volume.write_blocks(self, blocks: [u32], bytes: [u8]) {
+  require bytes.size == blocks.size * block_size
+
+  var at: Size = 0
+  while at < blocks.size {
+    end = run_end(blocks, at)
+    @write_run(blocks[at], bytes[at * block_size..end * block_size])
+    at = end
+  }
+}
+
+pub fn Volume.erase(self, blocks: [u32]) {
+  zeros = List.filled(min(blocks.size, buffer_blocks) * block_size, u8(0))
+  for batch in blocks.chunks(buffer_blocks) {
+    @write_blocks(batch, zeros[..batch.size * block_size])
+  }
+}
+
+pub fn Volume.read_catalog(self) -> Catalog {
+  var bytes = List.filled(@header.tables_bytes, u8(0))
+  @read_run(@header.slot_start(@header.slot), edit bytes)
+  tables.decode(@header, bytes)
+}
+
+// Writes the whole slot, so that nothing of what it held is left.
+pub fn Volume.write_slot(self, slot: Slot, bytes: [u8]) {
+  require bytes.size <= @header.slot_blocks * block_size
+
+  var padded = copy bytes
+  padded.grow_to(@header.slot_blocks * block_size, 0)
+  @write_run(@header.slot_start(slot), padded)
+}
+
+// Writes everything of a new volume but its files' data. The header comes last.
+pub fn format(image: io.File, start: Size, new: tables.Tables) {
+  var target = Volume { image, start, header: new.header }
+  target.erase(new.free_blocks())
+  target.write_slot(new.header.slot, new.bytes)
+  target.write_slot(new.header.spare_slot(), [])
+  target.commit(new.header)
+}
+
+// Makes all that's been written durable, and then the new header. Its copies are written in turn,
+// so a power cut can tear only one.
+pub fn Volume.commit(edit self, next: Header) {
+  @image.sync()
+  for copy_at in 0..layout.header_blocks {
+    @write_run(copy_at, next.encode())
+    @image.sync()
+  }
+
+  @header = next
+}
