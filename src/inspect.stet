@@ -1,6 +1,12 @@
 // The commands that only read a volume.
+import crc
 import io
 import printf
+import ./catalog { Catalog, File }
+import ./damage { Damage }
+import ./header { Header }
+import ./layout { block_size }
+import ./refusal { Refusal }
 import ./volume { Volume }
 
 // Prints every path in order: a folder with a slash after it, and a file with its size.
@@ -17,4 +23,44 @@ pub fn list(source: Volume) {
 
   lines.sort()
   io.with_stdout(add => for line in lines { add(line) })
+}
+
+pub fn print_file(source: Volume, path: Str) {
+  contents = source.read_catalog()
+  index = contents.find(path) else fail Refusal.no_such_file(path)
+  :file(file) = contents.entries[index].kind else fail Refusal.no_such_file(path)
+  if not read_file(source, contents.files[file], piece => io.write_stdout(piece)) {
+    fail Refusal.wrong_contents(path)
+  }
+}
+
+// Checks the tables and every file's contents, and prints a line about the volume.
+pub fn check(number: Int, source: Volume) {
+  contents = source.read_catalog()
+  for index, file in contents.files {
+    if read_file(source, file, _ => {}) { continue }
+    entry = contents.entries.find_where(entry => entry.kind == :file(u32(index)))
+    fail Refusal.wrong_contents(contents.path(entry else panic("every file has a name")))
+  }
+
+  Console.print("volume {number} is sound: {describe(source.start, source.header, contents)}")
+}
+
+pub fn describe(start: Size, head: Header, contents: Catalog) -> Text {
+  used = contents.data_blocks()
+  free = head.blocks - head.data_start() - used
+  files = contents.files.size.with_noun("file", "files")
+  "blocks {start}-{start + head.blocks - 1}, {files} in {used.with_noun("block", "blocks")}, {free} free"
+}
+
+// Passes on the file's contents in pieces, and returns whether they match its checksum.
+fn read_file<E>(source: Volume, file: File, visit: fn([u8]) fails E | io.Error | Damage) -> Bool {
+  var checksum = u32(0)
+  source.read_blocks(file.blocks, (first, bytes) => {
+    piece = bytes.first_items(file.size - first * block_size)
+    checksum = crc.crc32c(checksum, piece)
+    visit(piece)
+  })
+
+  checksum == file.checksum
 }

@@ -12,7 +12,15 @@ import ./volume
 // Divides a simulated volume into two independent ones, in place.
 type Command =
   | create(image: cli.File, folder: cli.File, Shape)  // make a new image from a real folder
-  | list(image: cli.File)                             // print a volume's paths
+  | list(image: cli.File, Choice)                     // print a volume's paths
+  | cat(image: cli.File, path: Text, Choice)          // print one of a volume's files
+  | check(image: cli.File)                            // verify every volume in an image
+
+type VolumeNumber = Int where it >= 1, "starts at 1"
+
+data Choice {
+  volume: VolumeNumber = 1,  // which of the image's volumes
+}
 
 data Shape {
   free: BlockCount,  // how many blocks of 4,096 bytes to leave free
@@ -20,6 +28,7 @@ data Shape {
 }
 
 Command is cli.Cli
+Choice is cli.Cli { volume as "--volume N" }
 Shape is cli.Cli { free as "--free BLOCKS", scatter as "--scatter SEED" }
 
 fn run(command: Command) {
@@ -27,9 +36,17 @@ fn run(command: Command) {
     :create(path, folder, shape) => {
       create.create(path.path(), folder.path(), shape.free, shape.scatter)
     }
-    :list(path) => {
+    :list(path, choice) => {
       image = io.open(path.path())
-      inspect.list(volume.open(image, 0))
+      inspect.list(volume.find(image, choice.volume))
+    }
+    :cat(path, file, choice) => {
+      image = io.open(path.path())
+      inspect.print_file(volume.find(image, choice.volume), file)
+    }
+    :check(path) => {
+      image = io.open(path.path())
+      volume.each_in(image, (number, found) => inspect.check(number, found))
     }
   }
 }

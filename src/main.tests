@@ -72,3 +72,38 @@ test "what isn't an image is refused" with scenarios {
     expect run_command("list").exit_code == 2
   })
 }
+
+test "cat prints a file exactly" with scenarios {
+  with_tool(() => {
+    _ = run_command("create image tree --free 5 --scatter 1")
+    expect run_command("cat image /payroll")
+      == CommandResult { stdout: "our payroll\n".repeat(1000) }
+    expect run_command("cat image clients/zeta/empty") == CommandResult {}
+    expect run_command("cat image /clients") == refused("the volume has no file /clients")
+    expect run_command("cat image /x") == refused("the volume has no file /x")
+  })
+}
+
+test "an image can hold several volumes" with scenarios {
+  with_tool(() => {
+    _ = run_command("create image tree --free 5")
+    _ = run_command("create acme tree/clients/acme --free 0")
+    write_file("image", image_bytes() + (read_file_bytes("acme") else []))
+    expect run_command("check image").stdout.lines() == [
+      "volume 1 is sound: blocks 0-15, 4 files in 7 blocks, 5 free",
+      "volume 2 is sound: blocks 16-23, 2 files in 4 blocks, 0 free",
+    ]
+    expect run_command("cat image logo --volume 2").stdout == "a logo"
+    expect run_command("list image --volume 3") == refused("the image has no volume 3")
+    expect run_command("list image --volume 0").exit_code == 2
+  })
+}
+
+test "damaged contents are noticed" with scenarios {
+  with_tool(() => {
+    _ = run_command("create image tree --free 5")
+    write_file("image", image_bytes().replace("a logo", "a lego"))
+    expect run_command("check image") == refused("the contents of /logo don't match their checksum")
+    expect run_command("cat image /logo").exit_code == 1
+  })
+}

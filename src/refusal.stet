@@ -1,11 +1,19 @@
 // The reasons for which a command declines to do what it was asked.
 import ./layout
 
-pub type Refusal = not_storable(path: Text) | too_large
+pub type Refusal =
+  | not_storable(path: Text)
+  | too_large
+  | no_such_volume(number: Int)
+  | no_such_file(path: Text)
+  | wrong_contents(path: Text)
 
 pub fn Refusal.message(self) -> Text {
   match self {
     :not_storable(path) => "{path} is neither a regular file nor a folder"
     :too_large => "a volume can't have more than {layout.max_blocks} blocks"
+    :no_such_volume(number) => "the image has no volume {number}"
+    :no_such_file(path) => "the volume has no file {path}"
+    :wrong_contents(path) => "the contents of {path} don't match their checksum"
   }
 }

@@ -4,6 +4,7 @@ import ./catalog { Catalog }
 import ./damage { Damage }
 import ./header { Header, Slot }
 import ./layout { block_size }
+import ./refusal { Refusal }
 import ./tables
 
 // The most blocks of files' data that are in memory at once.
@@ -25,6 +26,30 @@ pub fn open(image: io.File, start: Size) -> Volume {
 
 // Returns the block of the image that comes after this volume.
 pub fn Volume.end(self) -> Size { @start + @header.blocks }
+
+// Returns the volume that follows this one in the image.
+pub fn Volume.next(self) -> Volume? {
+  if @end() * block_size == @image.size() { none } else { open(@image, @end()) }
+}
+
+// An image's volumes are numbered from 1.
+pub fn find(image: io.File, number: Int) -> Volume {
+  var found = open(image, 0)
+  for _ in 1..number {
+    found = found.next() else fail Refusal.no_such_volume(number)
+  }
+
+  found
+}
+
+pub fn each_in<E>(image: io.File, visit: fn(Int, Volume) fails E | io.Error | Damage) {
+  var current = open(image, 0), number = 1
+  loop {
+    visit(number, current)
+    current = current.next() else return
+    number += 1
+  }
+}
 
 // Every access goes through here, so none can reach a neighboring volume.
 fn Volume.offset(self, first: Int, bytes: Size) -> Int {

@@ -10,3 +10,5 @@ ln tree/office/logo tree/clients/acme/logo
 
 "$PROGRAM" create disk.img tree --free 8 --scatter 1
 test "$("$PROGRAM" list disk.img | wc -l)" = 7
+"$PROGRAM" cat disk.img /office/payroll | cmp - tree/office/payroll
+"$PROGRAM" check disk.img
