@@ -1,5 +1,5 @@
 // A volume's header, as FORMAT.md lays it out.
-must not panic
+must only panic explicitly
 
 import crc
 import ./layout { BlockCount, block_size }

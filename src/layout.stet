@@ -28,6 +28,10 @@ pub fn Load.fits_in(self, volume_blocks: Size) -> Bool {
 
 pub fn Load.smallest_volume(self) -> Size {
   var blocks: Size = 0
-  while not @fits_in(blocks) { blocks = data_start(@slot_blocks(blocks)) + @data_blocks }
+  while not @fits_in(blocks) {
+    needed = data_start(@slot_blocks(blocks)) + @data_blocks
+    blocks = Size.of(needed) else panic("a load's blocks were counted in memory")
+  }
+
   blocks
 }
