@@ -1,0 +1,70 @@
+// Tries a schedule on block numbers before any data is touched. The new catalogs are built from
+// where the blocks ended up here, so a mistake in the schedule is a panic and not a lost file.
+import ./catalog { Catalog, File }
+import ./exchange { Move }
+import ./layout { BlockCount }
+
+// Returns the block whose first contents are at this one, once the moves have been made in order.
+spec fn origin_of(moves: [Move], block: Int) -> Int {
+  last = moves.last() else return block
+  origin_of(moves[..moves.size - 1], if last.to == block { Int(last.from) } else { block })
+}
+
+// Returns the origin of each of the volume's blocks.
+pub fn trace(moves: [Move], blocks: BlockCount) -> List<u32> {
+  claim result.size == blocks
+  claim every block in 0..blocks { result[block] == origin_of(moves, block) }
+
+  var origins = List.filled_by(blocks, block => u32(block))
+  for done, move in moves {
+    invariant origins.size == blocks
+    invariant every block in 0..blocks { origins[block] == origin_of(moves[..done], block) }
+
+    origins[move.to] = origins[move.from]
+  }
+
+  origins
+}
+
+// Points a half's files at the places that their blocks have reached. origins is that half's part
+// of the trace, so the new numbers count from its start.
+pub fn relocate(half: Catalog, origins: [u32], data_start: Size, whole_blocks: Size) -> Catalog {
+  claim result.entries == half.entries and result.files.size == half.files.size
+  claim every i, file in result.files { is_relocated(half.files[i], file, origins, data_start) }
+
+  var places = List.filled(whole_blocks, u32(0))
+  for place in data_start..origins.size { places[origins[place]] = u32(place) }
+
+  files = half.files.map(file => {
+    blocks = file.blocks.map(block => {
+      place = places[block]
+      if place < data_start or origins[place] != block { panic("every block reaches its half") }
+      place
+    })
+
+    File { size: file.size, checksum: file.checksum, blocks }
+  })
+
+  Catalog { files, entries: half.entries }
+}
+
+// Each of the file's blocks is one of the half's data blocks, and holds what the old one held.
+spec fn is_relocated(before: File, after: File, origins: [u32], data_start: Int) -> Bool {
+  after.size == before.size
+    and after.checksum == before.checksum
+    and after.blocks.size == before.blocks.size
+    and every i, place in after.blocks {
+      data_start <= place < origins.size and origins[place] == before.blocks[i]
+    }
+}
+
+// Whether a round leaves alone every block that it reads, so that it can be done again after an
+// interruption.
+pub fn is_repeatable(round: [Move]) -> Bool {
+  claim result == every move in round {
+    every other in round { move.to != other.from }
+  }
+
+  sources = Set.of(round.map(move => move.from))
+  round.all(move => not sources.has(move.to))
+}
