@@ -2,11 +2,11 @@
 import crc
 import io
 import printf
-import ./catalog { Catalog, File }
+import ./catalog { File }
 import ./damage { Damage }
-import ./header { Header }
 import ./layout { block_size }
 import ./refusal { Refusal }
+import ./report
 import ./volume { Volume }
 
 // Prints every path in order: a folder with a slash after it, and a file with its size.
@@ -43,14 +43,9 @@ pub fn check(number: Int, source: Volume) {
     fail Refusal.wrong_contents(contents.path(entry else panic("every file has a name")))
   }
 
-  Console.print("volume {number} is sound: {describe(source.start, source.header, contents)}")
-}
-
-pub fn describe(start: Size, head: Header, contents: Catalog) -> Text {
-  used = contents.data_blocks()
-  free = head.blocks - head.data_start() - used
-  files = contents.files.size.with_noun("file", "files")
-  "blocks {start}-{start + head.blocks - 1}, {files} in {used.with_noun("block", "blocks")}, {free} free"
+  Console.print(
+    "volume {number} is sound: {report.of_volume(source.start, source.header, contents)}"
+  )
 }
 
 // Passes on the file's contents in pieces, and returns whether they match its checksum.

@@ -6,20 +6,29 @@ import ./create
 import ./damage { Damage }
 import ./inspect
 import ./layout { BlockCount }
+import ./plan
 import ./refusal { Refusal }
+import ./report
 import ./volume
 
 // Divides a simulated volume into two independent ones, in place.
 type Command =
-  | create(image: cli.File, folder: cli.File, Shape)  // make a new image from a real folder
-  | list(image: cli.File, Choice)                     // print a volume's paths
-  | cat(image: cli.File, path: Text, Choice)          // print one of a volume's files
-  | check(image: cli.File)                            // verify every volume in an image
+  | create(image: cli.File, folder: cli.File, Shape)    // make a new image from a real folder
+  | plan(image: cli.File, folders: Folders, Splitting)  // say what a split would do
+  | list(image: cli.File, Choice)                       // print a volume's paths
+  | cat(image: cli.File, path: Text, Choice)            // print one of a volume's files
+  | check(image: cli.File)                              // verify every volume in an image
 
+type Folders = List<Text> where it.size > 0
 type VolumeNumber = Int where it >= 1, "starts at 1"
 
 data Choice {
   volume: VolumeNumber = 1,  // which of the image's volumes
+}
+
+data Splitting {
+  volume: VolumeNumber = 1,  // which of the image's volumes
+  moves: Bool,               // list the blocks that move
 }
 
 data Shape {
@@ -29,12 +38,20 @@ data Shape {
 
 Command is cli.Cli
 Choice is cli.Cli { volume as "--volume N" }
+Splitting is cli.Cli { volume as "--volume N" }
 Shape is cli.Cli { free as "--free BLOCKS", scatter as "--scatter SEED" }
 
 fn run(command: Command) {
   match command {
     :create(path, folder, shape) => {
       create.create(path.path(), folder.path(), shape.free, shape.scatter)
+    }
+    :plan(path, paths, options) => {
+      image = io.open(path.path())
+      source = volume.find(image, options.volume)
+      whole = source.read_catalog()
+      planned = plan.make(source.header, whole, plan.find_folders(whole, paths))
+      io.write_stdout(report.of_split(options.volume, source.start, planned, options.moves))
     }
     :list(path, choice) => {
       image = io.open(path.path())

@@ -107,3 +107,42 @@ test "damaged contents are noticed" with scenarios {
     expect run_command("cat image /logo").exit_code == 1
   })
 }
+
+// The volume has 4 blocks of headers and tables. Then come the logo in block 4, the plan in 5-7,
+// the payroll in 8-10, and 5 free blocks. Each half needs 8 blocks, so there's just one boundary.
+const acme_report = """
+  Boundary: block 8
+  Volume 1 (kept): blocks 0-7, 3 files in 4 blocks, 0 free
+  Volume 2 (client): blocks 8-15, 2 files in 4 blocks, 0 free
+  Blocks moved: 7
+    from the wrong side: 6
+    out of the way of the client's tables: 0
+    copied for files with names on both sides: 1
+  Files with names on both sides: 1
+    file 1
+      kept: /logo
+      client: /clients/acme/logo
+
+  """
+
+test "plan reports a split, and changes nothing" with scenarios {
+  with_tool(() => {
+    _ = run_command("create image tree --free 5")
+    before = image_bytes()
+    expect run_command("plan image /clients/acme") == CommandResult { stdout: acme_report }
+    expect run_command("plan image /clients/acme --moves").stdout.lines()[7..10]
+      == ["  block 4 to block 15", "  blocks 5-7 to blocks 12-14", "  blocks 8-10 to blocks 5-7"]
+    expect image_bytes() == before
+  })
+}
+
+test "a plan needs folders that exist, and room for both halves" with scenarios {
+  with_tool(() => {
+    _ = run_command("create image tree --free 4")
+    expect run_command("plan image /clients/acme")
+      == refused("the halves don't both fit: they need 1 more block")
+    expect run_command("plan image /clients /acme") == refused("the volume has no folder /acme")
+    expect run_command("plan image /payroll") == refused("the volume has no folder /payroll")
+    expect run_command("plan image").exit_code == 2
+  })
+}

@@ -6,7 +6,9 @@ pub type Refusal =
   | too_large
   | no_such_volume(number: Int)
   | no_such_file(path: Text)
+  | no_such_folder(path: Text)
   | wrong_contents(path: Text)
+  | no_room(missing_blocks: Int)
 
 pub fn Refusal.message(self) -> Text {
   match self {
@@ -14,6 +16,10 @@ pub fn Refusal.message(self) -> Text {
     :too_large => "a volume can't have more than {layout.max_blocks} blocks"
     :no_such_volume(number) => "the image has no volume {number}"
     :no_such_file(path) => "the volume has no file {path}"
+    :no_such_folder(path) => "the volume has no folder {path}"
     :wrong_contents(path) => "the contents of {path} don't match their checksum"
+    :no_room(missing) => {
+      "the halves don't both fit: they need {missing.with_noun("more block", "more blocks")}"
+    }
   }
 }

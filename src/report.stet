@@ -1,0 +1,64 @@
+// What the user is told about volumes and splits. Blocks are numbered from the image's start.
+import printf
+import ./catalog { Catalog }
+import ./exchange { Move }
+import ./header { Header }
+import ./plan { Plan }
+
+pub fn of_volume(start: Size, head: Header, contents: Catalog) -> Text {
+  used = contents.data_blocks()
+  free = head.blocks - head.data_start() - used
+  files = contents.files.size.with_noun("file", "files")
+  "{block_range(start, head.blocks)}, {files} in {used.with_noun("block", "blocks")}, {free} free"
+}
+
+// number and start are those of the volume that's split.
+pub fn of_split(number: Int, start: Size, split: Plan, lists_moves: Bool) -> Text {
+  at = start + split.boundary.at
+  var text = """
+    Boundary: block {at}
+    Volume {number} (kept): {of_volume(start, split.kept.tables.header, split.kept.contents)}
+    Volume {number + 1} (client): {of_volume(at, split.client.tables.header, split.client.contents)}
+    Blocks moved: {split.moves.size}
+      from the wrong side: {split.boundary.misplaced}
+      out of the way of the client's tables: {split.displaced}
+      copied for files with names on both sides: {split.copied}
+
+    """
+  if lists_moves { add_moves(edit text, start, split.moves) }
+
+  text.add("Files with names on both sides: {split.shared.size}\n")
+  for i, file in split.shared {
+    text.add("  file {i + 1}\n")
+    for path in file.kept_paths { text.add("    kept: {printf.replace_control_chars(path)}\n") }
+    for path in file.client_paths {
+      text.add("    client: {printf.replace_control_chars(path)}\n")
+    }
+  }
+
+  text
+}
+
+// Adds a line for each run of blocks that moved together.
+fn add_moves(edit text: Text, start: Size, take moves: List<Move>) {
+  moves.sort_by_int(move => Int(move.from))
+  var at: Size = 0
+  while at < moves.size {
+    first = moves[at]
+    var count = 1
+    while moves.get(at + count) is some(next)
+        and next.from == Int(first.from) + count
+        and next.to == Int(first.to) + count {
+      count += 1
+    }
+
+    text.add(
+      "  {block_range(start + first.from, count)} to {block_range(start + first.to, count)}\n"
+    )
+    at += count
+  }
+}
+
+fn block_range(first: Int, count: Int) -> Text {
+  if count == 1 { "block {first}" } else { "blocks {first}-{first + count - 1}" }
+}
