@@ -9,15 +9,17 @@ import ./layout { BlockCount }
 import ./plan
 import ./refusal { Refusal }
 import ./report
+import ./split
 import ./volume
 
 // Divides a simulated volume into two independent ones, in place.
 type Command =
-  | create(image: cli.File, folder: cli.File, Shape)    // make a new image from a real folder
-  | plan(image: cli.File, folders: Folders, Splitting)  // say what a split would do
-  | list(image: cli.File, Choice)                       // print a volume's paths
-  | cat(image: cli.File, path: Text, Choice)            // print one of a volume's files
-  | check(image: cli.File)                              // verify every volume in an image
+  | create(image: cli.File, folder: cli.File, Shape)     // make a new image from a real folder
+  | split(image: cli.File, folders: Folders, Splitting)  // give folders a volume of their own
+  | plan(image: cli.File, folders: Folders, Splitting)   // say what a split would do
+  | list(image: cli.File, Choice)                        // print a volume's paths
+  | cat(image: cli.File, path: Text, Choice)             // print one of a volume's files
+  | check(image: cli.File)                               // verify every volume in an image
 
 type Folders = List<Text> where it.size > 0
 type VolumeNumber = Int where it >= 1, "starts at 1"
@@ -41,28 +43,47 @@ Choice is cli.Cli { volume as "--volume N" }
 Splitting is cli.Cli { volume as "--volume N" }
 Shape is cli.Cli { free as "--free BLOCKS", scatter as "--scatter SEED" }
 
+// The locks keep other runs from seeing a split halfway.
+fn open_to_read(path: Path) -> io.File {
+  image = io.open(path)
+  image.lock(shared: true)
+  image
+}
+
+fn open_to_edit(path: Path) -> io.File {
+  image = io.open_to_write(path, create: false)
+  image.lock()
+  image
+}
+
 fn run(command: Command) {
   match command {
     :create(path, folder, shape) => {
       create.create(path.path(), folder.path(), shape.free, shape.scatter)
     }
+    :split(path, folders, options) => {
+      image = open_to_edit(path.path())
+      var target = volume.find(image, options.volume)
+      planned = split.split(edit target, folders)
+      io.write_stdout(report.of_split(options.volume, target.start, planned, options.moves))
+    }
     :plan(path, paths, options) => {
-      image = io.open(path.path())
+      image = open_to_read(path.path())
       source = volume.find(image, options.volume)
       whole = source.read_catalog()
       planned = plan.make(source.header, whole, plan.find_folders(whole, paths))
       io.write_stdout(report.of_split(options.volume, source.start, planned, options.moves))
     }
     :list(path, choice) => {
-      image = io.open(path.path())
+      image = open_to_read(path.path())
       inspect.list(volume.find(image, choice.volume))
     }
     :cat(path, file, choice) => {
-      image = io.open(path.path())
+      image = open_to_read(path.path())
       inspect.print_file(volume.find(image, choice.volume), file)
     }
     :check(path) => {
-      image = io.open(path.path())
+      image = open_to_read(path.path())
       volume.each_in(image, (number, found) => inspect.check(number, found))
     }
   }

@@ -1,6 +1,8 @@
 // These tests run the real main on a simulated machine.
 import file_details
-import server/scenarios { CommandResult, main_host, read_file_bytes, run_command, write_file }
+import server/scenarios {
+  CommandResult, check_concurrent, main_host, read_file_bytes, run_command, write_file,
+}
 
 // Runs a test's commands on a machine with a folder to make volumes from. Its logo has two names.
 fn with_tool(scene: fn()) {
@@ -144,5 +146,52 @@ test "a plan needs folders that exist, and room for both halves" with scenarios 
     expect run_command("plan image /clients /acme") == refused("the volume has no folder /acme")
     expect run_command("plan image /payroll") == refused("the volume has no folder /payroll")
     expect run_command("plan image").exit_code == 2
+  })
+}
+
+test "split leaves two volumes, which share a linked file's contents" with scenarios {
+  with_tool(() => {
+    _ = run_command("create image tree --free 5")
+    expect run_command("split image /clients/acme") == CommandResult { stdout: acme_report }
+    expect run_command("list image").stdout.lines()
+      == ["/clients/", "/clients/zeta/", "/clients/zeta/empty\t0", "/logo\t6", "/payroll\t12000"]
+    expect run_command("list image --volume 2").stdout.lines()
+      == ["/clients/", "/clients/acme/", "/clients/acme/logo\t6", "/clients/acme/plan\t12000"]
+    expect run_command("cat image /logo").stdout == "a logo"
+    expect run_command("cat image /clients/acme/logo --volume 2").stdout == "a logo"
+    expect run_command("check image").exit_code == 0
+  })
+}
+
+test "a refused split changes nothing" with scenarios {
+  with_tool(() => {
+    _ = run_command("create image tree --free 4")
+    before = image_bytes()
+    expect run_command("split image {each("/clients/acme", "/clients/zeta /typo")}").exit_code == 1
+    expect image_bytes() == before
+    expect run_command("split missing /clients") == refused("missing: no such file or folder")
+  })
+}
+
+test "a volume is split without touching its neighbors, and a half can be split again"
+    with scenarios {
+  with_tool(() => {
+    _ = run_command("create image tree/clients --free 4")
+    _ = run_command("create roomy tree --free 12")
+    other = image_bytes()
+    write_file("image", concat([other, read_file_bytes("roomy") else [], other]))
+    expect run_command("split image /clients --volume 2").exit_code == 0
+    expect image_bytes().starts_with(other) and image_bytes().ends_with(other)
+    expect run_command("split image /clients/zeta --volume 3").exit_code == 0
+    expect run_command("list image --volume 4").stdout
+      == "/clients/\n/clients/zeta/\n/clients/zeta/empty\t0\n"
+    expect run_command("check image").stdout.lines().size == 5
+  })
+}
+
+test "a command that runs beside a split comes before it or after it" with scenarios {
+  with_tool(() => {
+    _ = run_command("create image tree --free 10")
+    check_concurrent("split image /clients/acme", each("split image /clients/zeta", "check image"))
   })
 }

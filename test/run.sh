@@ -12,3 +12,15 @@ ln tree/office/logo tree/clients/acme/logo
 test "$("$PROGRAM" list disk.img | wc -l)" = 7
 "$PROGRAM" cat disk.img /office/payroll | cmp - tree/office/payroll
 "$PROGRAM" check disk.img
+
+# Hand over the end of the image, as README.md does.
+"$PROGRAM" split disk.img /clients/acme > report
+boundary=$(sed -n 's/^Boundary: block //p' report)
+dd if=disk.img of=acme.img bs=4096 skip="$boundary" 2> /dev/null
+truncate -s $((boundary * 4096)) disk.img
+"$PROGRAM" check disk.img
+"$PROGRAM" check acme.img
+for name in logo payroll; do "$PROGRAM" cat disk.img /office/$name | cmp - tree/office/$name; done
+for name in logo orders; do
+  "$PROGRAM" cat acme.img /clients/acme/$name | cmp - tree/clients/acme/$name
+done
