@@ -20,7 +20,9 @@ Blocks 0 and 1 each hold a copy, and a reader takes the first whose checksum is 
 | 16 | 4 | the slot that has the tables: 0 or 1 |
 | 20 | 8 | the size of the tables in bytes |
 | 28 | 4 | the checksum of the tables |
-| 32 | 12 | zeros |
+| 32 | 4 | the phase: 0 is settled, 1 is exchanging and 2 is wiping |
+| 36 | 4 | while exchanging, the number of rounds that are done |
+| 40 | 4 | while exchanging, a checksum of the plan |
 | 44 | 4 | the checksum of the 44 bytes above |
 
 ## Tables
@@ -38,9 +40,23 @@ A **file** is its size in bytes (8), the checksum of its contents (4), and the n
 blocks in order (4 each). Its last block is padded with zeros.
 
 An **entry** is one name in a folder: the index of that folder's entry (4), a kind (1), the index of
-a file, or 0 for a folder (4), the size of the name (2), and the name in UTF-8. Kind 0 is a file and
-kind 1 is a folder. Several entries may name one file, as hard links do, and every file has a name.
+a file, or 0 for a folder (4), the size of the name (2), and the name in UTF-8. Kind 0 is a file,
+kind 1 is a folder, and kind 2 is a folder that a split is handing over. Several entries may name one
+file, as hard links do, and every file has a name.
 
 Entry 0 is the root, which has no name and is its own parent. The rest come after their parents, and
 are sorted by parent and then by name, so each folder's directory is one sorted run. A name isn't
 empty, `.` or `..`, and has no `/` or zero byte.
+
+## A split
+Each step ends by syncing what it wrote, and then writing and syncing each copy of the header in
+turn. No step overwrites anything that it needs, so one that's interrupted can be done again.
+
+1. Write the tables to the spare slot with the client's folders marked, and switch to that slot. The
+   phase is now *exchanging*, and the whole plan can be worked out again from these tables.
+2. For each round of the plan, copy its blocks into holes, and count the round in the header. The
+   spare slot is the buffer that supplies the first holes, if there are too few.
+3. Write the client's slots and headers at the boundary, and the kept half's tables to the spare
+   slot. Erase the free blocks of both. Switch to the new tables and the smaller size, which makes it
+   two volumes. The phase is now *wiping*.
+4. Erase the old tables. The phase is *settled* again.

@@ -5,7 +5,8 @@ pub data File { size: Size, checksum: u32, blocks: List<u32> }
 // A file's case holds its index in the catalog's files.
 pub type Kind = file(u32) | folder
 
-pub data Entry { parent: u32, name: Text, kind: Kind }
+// is_leaving marks a folder that a split in progress is handing over.
+pub data Entry { parent: u32, name: Text, kind: Kind, is_leaving: Bool = false }
 
 // The entries are in the order that FORMAT.md gives: the root, and then by parent and name.
 pub data Catalog { files: List<File>, entries: List<Entry> }
@@ -63,3 +64,18 @@ pub fn Catalog.path(self, index: Size) -> Text {
 }
 
 pub fn Catalog.data_blocks(self) -> Size { @files.sum(file => file.blocks.size) }
+
+// Marks just the folders at these indexes.
+pub fn Catalog.mark_leaving(edit self, folders: [Size]) {
+  for edit entry in @entries { entry.is_leaving = false }
+  for folder in folders { @entries[folder].is_leaving = true }
+}
+
+pub fn Catalog.leaving(self) -> List<Size> {
+  var folders = List<Size>()
+  for index, entry in @entries {
+    if entry.is_leaving { folders.push(index) }
+  }
+
+  folders
+}

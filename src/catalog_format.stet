@@ -8,6 +8,7 @@ import ./layout
 
 const file_kind = 0
 const folder_kind = 1
+const leaving_kind = 2
 
 pub fn encode(contents: Catalog) -> List<u8> {
   var bytes = List<u8>()
@@ -22,7 +23,7 @@ pub fn encode(contents: Catalog) -> List<u8> {
   for entry in contents.entries {
     (kind, file): (u8, u32) = match entry.kind {
       :file(index) => (file_kind, index)
-      :folder => (folder_kind, 0)
+      :folder => (if entry.is_leaving { leaving_kind } else { folder_kind }, 0)
     }
 
     bytes.put_le32(entry.parent)
@@ -72,13 +73,13 @@ fn read_entry(edit input: Cursor) -> Entry {
   file = input.le32()
   kind: Kind = match code {
     catalog_format.file_kind => :file(file)
-    catalog_format.folder_kind if file == 0 => :folder
+    catalog_format.folder_kind | catalog_format.leaving_kind if file == 0 => :folder
     else => fail Damage.bad_kind
   }
 
   name_size = input.le16()
   name = input.bytes(name_size).utf8() else fail Damage.bad_name
-  Entry { parent, name, kind }
+  Entry { parent, name, kind, is_leaving: code == leaving_kind }
 }
 
 fn is_name(name: Str) -> Bool {

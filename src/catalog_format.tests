@@ -51,3 +51,10 @@ test "whatever is accepted has just one encoding" (position: u8, byte: u8) {
   contents = decode(bytes) catch _ { return }
   expect encode(contents) == bytes
 }
+
+test "marks are kept, and take no room" {
+  var contents = sample()
+  contents.mark_leaving([1, 0])
+  expect decode(encode(contents)).leaving() == [0, 1]
+  expect encode(contents).size == encode(sample()).size
+}

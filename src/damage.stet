@@ -3,6 +3,7 @@
 pub table Damage | message: Str {
   no_header      | "it has no valid header"
   truncated      | "the image ends before it does"
+  other_plan     | "its unfinished split doesn't match the plan that this release makes"
   bad_tables     | "its tables don't match their checksum"
   stray_block    | "a file points outside its data blocks"
   reused_block   | "a block is used twice"

@@ -9,12 +9,18 @@ const checksum_at = 44
 
 pub type Slot = Int where 0 <= it <= 1
 
+pub data Progress { rounds_done: u32, plan_checksum: u32 }
+
+// How far a split has got. The tables only say where the blocks are once it's past :exchanging.
+pub type Phase = settled | exchanging(Progress) | wiping
+
 pub data Header {
   blocks: BlockCount,
   slot_blocks: BlockCount,
   slot: Slot,
   tables_bytes: Size,
   tables_checksum: u32,
+  phase: Phase = :settled,
 }
 
 pub fn Header.data_start(self) -> Int { layout.data_start(@slot_blocks) }
@@ -36,6 +42,16 @@ pub fn Header.encode(self) -> List<u8> {
   block.store_le32(16, u32(@slot))
   block.store_le64(20, u64(@tables_bytes))
   block.store_le32(28, @tables_checksum)
+  match @phase {
+    :settled => {}
+    :exchanging(progress) => {
+      block.store_le32(32, 1)
+      block.store_le32(36, progress.rounds_done)
+      block.store_le32(40, progress.plan_checksum)
+    }
+    :wiping => block.store_le32(32, 2)
+  }
+
   block.store_le32(checksum_at, crc.crc32c(0, block[..checksum_at]))
   block
 }
@@ -52,6 +68,15 @@ pub fn decode(block: [u8]) -> Header? {
     slot: try Slot.of(block.load_le32(16)),
     tables_bytes: try Size.of(try Int.of(block.load_le64(20))),
     tables_checksum: block.load_le32(28),
+    phase: match block.load_le32(32) {
+      0 => :settled
+      1 => :exchanging(Progress {
+        rounds_done: block.load_le32(36),
+        plan_checksum: block.load_le32(40),
+      })
+      2 => :wiping
+      else => return none
+    },
   }
 
   if header.is_possible() { header } else { none }

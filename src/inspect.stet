@@ -36,6 +36,7 @@ pub fn print_file(source: Volume, path: Str) {
 
 // Checks the tables and every file's contents, and prints a line about the volume.
 pub fn check(number: Int, source: Volume) {
+  source.refuse_if_unfinished()
   contents = source.read_catalog()
   for index, file in contents.files {
     if read_file(source, file, _ => {}) { continue }

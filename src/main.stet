@@ -16,6 +16,7 @@ import ./volume
 type Command =
   | create(image: cli.File, folder: cli.File, Shape)     // make a new image from a real folder
   | split(image: cli.File, folders: Folders, Splitting)  // give folders a volume of their own
+  | resume(image: cli.File)                              // finish a split that was interrupted
   | plan(image: cli.File, folders: Folders, Splitting)   // say what a split would do
   | list(image: cli.File, Choice)                        // print a volume's paths
   | cat(image: cli.File, path: Text, Choice)             // print one of a volume's files
@@ -56,6 +57,17 @@ fn open_to_edit(path: Path) -> io.File {
   image
 }
 
+fn resume_all(image: io.File) {
+  volume.each_in(image, (number, edit found) => {
+    was_unfinished = found.header.phase is not :settled
+    if split.resume(edit found) is some(planned) {
+      io.write_stdout(report.of_split(number, found.start, planned, false))
+    }
+
+    if was_unfinished { io.write_stdout("Finished the split of volume {number}.\n") }
+  })
+}
+
 fn run(command: Command) {
   match command {
     :create(path, folder, shape) => {
@@ -67,6 +79,7 @@ fn run(command: Command) {
       planned = split.split(edit target, folders)
       io.write_stdout(report.of_split(options.volume, target.start, planned, options.moves))
     }
+    :resume(path) => resume_all(open_to_edit(path.path()))
     :plan(path, paths, options) => {
       image = open_to_read(path.path())
       source = volume.find(image, options.volume)
@@ -84,7 +97,7 @@ fn run(command: Command) {
     }
     :check(path) => {
       image = open_to_read(path.path())
-      volume.each_in(image, (number, found) => inspect.check(number, found))
+      volume.each_in(image, (number, edit found) => inspect.check(number, found))
     }
   }
 }

@@ -9,6 +9,8 @@ pub type Refusal =
   | no_such_folder(path: Text)
   | wrong_contents(path: Text)
   | no_room(missing_blocks: Int)
+  | unfinished
+  | cut_short(cause: Text)
 
 pub fn Refusal.message(self) -> Text {
   match self {
@@ -18,6 +20,8 @@ pub fn Refusal.message(self) -> Text {
     :no_such_file(path) => "the volume has no file {path}"
     :no_such_folder(path) => "the volume has no folder {path}"
     :wrong_contents(path) => "the contents of {path} don't match their checksum"
+    :unfinished => "a split was interrupted: finish it with `volsplit resume`"
+    :cut_short(cause) => "{cause}. Once that's mended, run `volsplit resume`"
     :no_room(missing) => {
       "the halves don't both fit: they need {missing.with_noun("more block", "more blocks")}"
     }

@@ -1,16 +1,89 @@
-// Carries out a plan on the image.
+// Carries out a plan on the image, in steps that can each be done again. FORMAT.md lists them.
+import crc
+import io
+import ./damage { Damage }
 import ./exchange { Round }
+import ./header { Header, Progress }
 import ./layout { block_size }
 import ./plan { Plan }
+import ./refusal { Refusal }
+import ./tables
 import ./volume { Volume }
 
 pub fn split(edit target: Volume, folders: [Text]) -> Plan {
-  whole = target.read_catalog()
-  planned = plan.make(target.header, whole, plan.find_folders(whole, folders))
-  for round in planned.rounds { move_blocks(target, round) }
-  build_halves(edit target, planned)
-  wipe_old_tables(target)
+  var whole = target.read_catalog()
+  whole.mark_leaving(plan.find_folders(whole, folders))
+
+  // The plan is made from just what the volume will record, so that `resume` makes the same one.
+  head = target.header
+  marked = tables.encode(whole, head.blocks, head.slot_blocks, head.spare_slot())
+  planned = plan.make(marked.header, whole, whole.leaving())
+  progress = Progress { rounds_done: 0, plan_checksum: checksum_of(planned) }
+
+  {
+    target.mend_header()
+    target.write_slot(marked.header.slot, marked.bytes)
+    target.commit(Header { ..marked.header, phase: :exchanging(progress) })
+    carry_on(edit target, planned, progress)
+  } catch io.Error(cause) {
+    fail Refusal.cut_short(cause.unquoted())
+  }
+
   planned
+}
+
+// Finishes a split, if one was interrupted. Returns its plan, unless that had been wiped.
+pub fn resume(edit target: Volume) -> Plan? {
+  whole = target.read_catalog()
+  target.mend_header()
+  match target.header.phase {
+    :settled => none
+    :exchanging(progress) => {
+      planned = plan.make(target.header, whole, whole.leaving()) catch Refusal(_) {
+        fail Damage.other_plan
+      }
+
+      if checksum_of(planned) != progress.plan_checksum
+          or progress.rounds_done > planned.rounds.size {
+        fail Damage.other_plan
+      }
+
+      carry_on(edit target, planned, progress)
+      planned
+    }
+    :wiping => {
+      wipe_old_tables(edit target)
+      none
+    }
+  }
+}
+
+// A later release may plan differently, and mustn't pick up this one's count of rounds.
+fn checksum_of(planned: Plan) -> u32 {
+  var checksum = crc.crc32c(0, u32(planned.boundary.at).le_bytes())
+  for round in planned.rounds {
+    var bytes = List<u8>()
+    bytes.put_le32(u32(round.size))
+    for move in round {
+      bytes.put_le32(move.from)
+      bytes.put_le32(move.to)
+    }
+
+    checksum = crc.crc32c(checksum, bytes)
+  }
+
+  checksum
+}
+
+fn carry_on(edit target: Volume, planned: Plan, progress: Progress) {
+  for index in Int(progress.rounds_done)..planned.rounds.size {
+    move_blocks(target, planned.rounds[index])
+    next = Progress { ..progress, rounds_done: u32(index + 1) }
+    target.commit(Header { ..target.header, phase: :exchanging(next) })
+  }
+
+  build_halves(edit target, planned)
+  wipe_old_tables(edit target)
 }
 
 fn move_blocks(target: Volume, round: Round) {
@@ -26,11 +99,11 @@ fn build_halves(edit target: Volume, planned: Plan) {
   kept = planned.kept.tables
   target.erase(kept.free_blocks())
   target.write_slot(kept.header.slot, kept.bytes)
-  target.commit(kept.header)
+  target.commit(Header { ..kept.header, phase: :wiping })
 }
 
 // The old tables have the names of the client's files.
-fn wipe_old_tables(target: Volume) {
+fn wipe_old_tables(edit target: Volume) {
   target.write_slot(target.header.spare_slot(), [])
-  target.image.sync()
+  target.commit(Header { ..target.header, phase: :settled })
 }

@@ -32,20 +32,28 @@ pub fn Volume.next(self) -> Volume? {
   if @end() * block_size == @image.size() { none } else { open(@image, @end()) }
 }
 
-// An image's volumes are numbered from 1.
+pub fn Volume.refuse_if_unfinished(self) {
+  if @header.phase is not :settled { fail Refusal.unfinished }
+}
+
+// An image's volumes are numbered from 1. An unfinished split also hides the volumes after it,
+// since `resume` may yet write the next one again.
 pub fn find(image: io.File, number: Int) -> Volume {
   var found = open(image, 0)
+  found.refuse_if_unfinished()
   for _ in 1..number {
     found = found.next() else fail Refusal.no_such_volume(number)
+    found.refuse_if_unfinished()
   }
 
   found
 }
 
-pub fn each_in<E>(image: io.File, visit: fn(Int, Volume) fails E | io.Error | Damage) {
+// If visit splits a volume, the client's half is visited next.
+pub fn each_in<E>(image: io.File, visit: fn(Int, edit Volume) fails E | io.Error | Damage) {
   var current = open(image, 0), number = 1
   loop {
-    visit(number, current)
+    visit(number, edit current)
     current = current.next() else return
     number += 1
   }
@@ -145,4 +153,14 @@ pub fn Volume.commit(edit self, next: Header) {
   }
 
   @header = next
+}
+
+// Makes both copies of the header sound and durable before anything is built on it. An earlier run
+// may have torn one, or written one that reads back but that never reached the disk.
+pub fn Volume.mend_header(edit self) {
+  // `commit` starts with the first copy, which mustn't be put at risk while it's the only one.
+  var second = [u8(0); block_size]
+  @read_run(1, edit second)
+  if header.decode(second) is none { @write_run(1, @header.encode()) }
+  @commit(@header)
 }
