@@ -52,3 +52,16 @@ test "an image that's been cut short is refused" {
   image.resize(11 * block_size - 1)
   expect open(image, 3) fails Damage.truncated
 }
+
+test "mending a header never risks its only sound copy" {
+  image = new_image(8)
+  image.write_at(each(3, 4) * block_size, "x")
+  image.sync()
+  var found = open(image, 3)
+  Fs.garbles_torn_writes = true
+  Disk.power_loss_after = each(0..7)
+  found.mend_header() catch _ {}
+  Disk.restart(each(0..30))
+  reopened = io.open("image")
+  expect open(reopened, 3).header.blocks == 8
+}
