@@ -22,7 +22,9 @@ type Command =
   | cat(image: cli.File, path: Text, Choice)             // print one of a volume's files
   | check(image: cli.File)                               // verify every volume in an image
 
-type Folders = List<Text> where it.size > 0
+// An empty path would lead to the root, so an unset shell variable would give everything away.
+type Folder = Text where not it.is_empty(), "can't be empty"
+type Folders = List<Folder> where it.size > 0
 type VolumeNumber = Int where it >= 1, "starts at 1"
 
 data Choice {
@@ -77,7 +79,8 @@ fn run(command: Command) {
       image = open_to_edit(path.path())
       var target = volume.find(image, options.volume)
       planned = split.split(edit target, folders)
-      io.write_stdout(report.of_split(options.volume, target.start, planned, options.moves))
+      text = report.of_split(options.volume, target.start, planned, options.moves)
+      io.write_stdout(text) catch e { fail Refusal.report_lost(e.unquoted()) }
     }
     :resume(path) => resume_all(open_to_edit(path.path()))
     :plan(path, paths, options) => {

@@ -1,7 +1,8 @@
 // These tests run the real main on a simulated machine.
 import file_details
 import server/scenarios {
-  CommandResult, check_concurrent, main_host, read_file_bytes, run_command, write_file,
+  CommandResult, check_concurrent, main_host, read_file_bytes, run_command, start_command,
+  write_file,
 }
 
 // Runs a test's commands on a machine with a folder to make volumes from. Its logo has two names.
@@ -193,5 +194,24 @@ test "a command that runs beside a split comes before it or after it" with scena
   with_tool(() => {
     _ = run_command("create image tree --free 10")
     check_concurrent("split image /clients/acme", each("split image /clients/zeta", "check image"))
+  })
+}
+
+test "an empty argument doesn't hand over the root" with scenarios {
+  with_tool(() => {
+    _ = run_command("create image tree --free 10")
+    expect run_command("split image ''").exit_code == 2
+    expect run_command("list image").stdout == whole_listing
+  })
+}
+
+test "a lost report isn't mistaken for a failed split" with scenarios {
+  with_tool(() => {
+    _ = run_command("create image tree --free 5")
+    process = start_command("split image /clients/acme")
+    process.close_output()
+    expect process.wait_for_exit(1m) == 1
+    expect process.stderr().starts_with("volsplit: the split is done, but")
+    expect run_command("check image").stdout.lines().size == 2
   })
 }

@@ -1,4 +1,4 @@
-// The reasons for which a command declines to do what it was asked.
+// The reasons for which a command declines what it was asked, or can't finish it.
 import ./layout
 
 pub type Refusal =
@@ -11,6 +11,7 @@ pub type Refusal =
   | no_room(missing_blocks: Int)
   | unfinished
   | cut_short(cause: Text)
+  | report_lost(cause: Text)
 
 pub fn Refusal.message(self) -> Text {
   match self {
@@ -22,6 +23,7 @@ pub fn Refusal.message(self) -> Text {
     :wrong_contents(path) => "the contents of {path} don't match their checksum"
     :unfinished => "a split was interrupted: finish it with `volsplit resume`"
     :cut_short(cause) => "{cause}. Once that's mended, run `volsplit resume`"
+    :report_lost(cause) => "the split is done, but its report wasn't printed: {cause}"
     :no_room(missing) => {
       "the halves don't both fit: they need {missing.with_noun("more block", "more blocks")}"
     }
