@@ -215,3 +215,22 @@ test "a lost report isn't mistaken for a failed split" with scenarios {
     expect run_command("check image").stdout.lines().size == 2
   })
 }
+
+// The client's 40 long names make its slots 3 blocks each, so it needs 8 blocks beside its data.
+test "tables of several blocks count against the free space" with scenarios {
+  with_tool(() => {
+    for i in 0..40 {
+      write_file("tree/clients/zeta/{"{i}".pad_end(200, '_')}", "file {i}")
+    }
+
+    _ = run_command("create tight tree --free 7 --scatter 1")
+    expect run_command("split tight /clients/zeta")
+      == refused("the halves don't both fit: they need 1 more block")
+    _ = run_command("create image tree --free 8 --scatter 1")
+    expect run_command("split image /clients/zeta").exit_code == 0
+    expect run_command("check image").stdout.lines() == [
+      "volume 1 is sound: blocks 0-14, 3 files in 7 blocks, 0 free",
+      "volume 2 is sound: blocks 15-62, 41 files in 40 blocks, 0 free",
+    ]
+  })
+}
