@@ -11,6 +11,10 @@ import ./tables
 import ./volume { Volume }
 
 pub fn split(edit target: Volume, folders: [Text]) -> Plan {
+  // Nothing is written until the folders have been found and the plan has been made and rehearsed.
+  claim before io.File.write_at(_, _, _) { plan.find_folders returned _ and plan.make returned _ }
+  claim never uses files except [files.read, io.File.write_at, io.File.sync]
+
   var whole = target.read_catalog()
   whole.mark_leaving(plan.find_folders(whole, folders))
 
