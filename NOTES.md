@@ -24,3 +24,19 @@
 
 ## Other rules
 - Of several equally good boundaries, the lowest is chosen.
+- The client's paths don't change, so its volume also has the folders that lead to the chosen ones,
+  with nothing else in them. Those folders stay in the kept volume too.
+- A folder may be named twice, or inside another, and `/` hands over everything. An empty argument, a
+  path with `..` in it, and a file are refused.
+- Names that share a file within one half still share it afterward.
+- If the halves don't fit, the message says how many more blocks they need.
+- Reports number blocks from the start of the image. The client's volume comes right after the kept
+  one, so any later volume's number goes up by one.
+- Until an interrupted split is resumed, every other command refuses that volume and those after it.
+  `resume` prints the report too, unless only the last step was left, and prints nothing if there's
+  no split to finish. It also mends a damaged copy of a header.
+- A split checks the volume's tables but not its files' checksums, which it carries over. So a file
+  that was damaged before is still reported by `check` afterward.
+- `create` never replaces a file, keeps hard links, and refuses symbolic links and special files.
+  It doesn't store owners, permissions or times.
+- A command waits while a split of the same image is running.
