@@ -16,12 +16,7 @@ pub fn trace(moves: [Move], blocks: BlockCount) -> List<u32> {
   claim every block in 0..blocks { result[block] == origin_of(moves, block) }
 
   var origins = List.filled_by(blocks, block => u32(block))
-  for done, move in moves {
-    invariant origins.size == blocks
-    invariant every block in 0..blocks { origins[block] == origin_of(moves[..done], block) }
-
-    origins[move.to] = origins[move.from]
-  }
+  for move in moves { origins[move.to] = origins[move.from] }
 
   origins
 }
