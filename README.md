@@ -57,7 +57,7 @@ volume of 200,000 files with 0.4% free, it moved 2.3 GB in under 2 seconds, and 
   other such boundary has fewer misplaced blocks, and that count is right. None is found only if
   there's none. Working out those inputs from the folders is only tested.
 - `split` writes nothing until it has found the folders and made its whole plan, and it doesn't
-  create, remove or resize any file.
+  create, remove or rename any file.
 - No bytes can make the readers of headers and catalogs index out of range or overflow.
 
 **Checked on every split, before the first write,** by checks that are themselves proved
