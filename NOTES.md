@@ -9,6 +9,10 @@
   each file with names on both sides, have to come out of the free blocks.
 - **What happens to a file with names on both sides?** Each half gets its own copy. One of the two
   has to cross wherever the boundary is, so these blocks are reported apart from the misplaced ones.
+- **Should a split clean a file whose last block has stray bytes after its end?** They could be the
+  other side's, so they mustn't be handed over. Today `check`, `plan` and `split` call the volume
+  damaged and name the file, which `cat` still reads. No command mends it, since zeroing those bytes
+  in place could cost the file its end in a power cut.
 
 ## Rules that must always hold
 1. Every path ends up on the side that I assigned it to, and only there, with the same contents.
@@ -35,8 +39,8 @@
 - Until an interrupted split is resumed, every other command refuses that volume and those after it.
   `resume` prints the report too, unless only the last step was left, and prints nothing if there's
   no split to finish. It also mends a damaged copy of a header.
-- A split checks the volume's tables but not its files' checksums, which it carries over. So a file
-  that was damaged before is still reported by `check` afterward.
+- A split checks the volume's tables and its files' padding, but not their checksums, which it
+  carries over. So a file that was damaged before is still reported by `check` afterward.
 - `create` never replaces a file, keeps hard links, and refuses symbolic links and special files.
   It doesn't store owners, permissions or times.
 - A command waits while a split of the same image is running.

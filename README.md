@@ -43,7 +43,7 @@ The client's volume is everything from the boundary on, and needs nothing else:
 | `resume IMAGE` | Finishes a split after a kill, a power cut or a disk error |
 | `create IMAGE FOLDER --free BLOCKS` | Makes an image from a real folder. `--scatter SEED` fragments it |
 | `list IMAGE`, `cat IMAGE PATH` | Print a volume's paths, or one of its files |
-| `check IMAGE` | Verifies the tables and file contents of each volume |
+| `check IMAGE` | Verifies each volume's tables, and its files' contents and padding |
 
 `split`, `plan`, `list` and `cat` use the image's first volume, or the one that `--volume N` names.
 The exit code is 1 for a refusal or a failure, and 2 for a wrong command line.

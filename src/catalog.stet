@@ -63,6 +63,12 @@ pub fn Catalog.path(self, index: Size) -> Text {
   "/" + names.join("/")
 }
 
+// Returns the first of the file's paths.
+pub fn Catalog.path_of_file(self, file: u32) -> Text {
+  index = @entries.find_where(entry => entry.kind == :file(file))
+  @path(index else panic("every file has a name"))
+}
+
 pub fn Catalog.data_blocks(self) -> Size { @files.sum(file => file.blocks.size) }
 
 // Marks just the folders at these indexes.

@@ -5,6 +5,7 @@ import printf
 import ./catalog { File }
 import ./damage { Damage }
 import ./layout { block_size }
+import ./padding
 import ./refusal { Refusal }
 import ./report
 import ./volume { Volume }
@@ -34,16 +35,16 @@ pub fn print_file(source: Volume, path: Str) {
   }
 }
 
-// Checks the tables and every file's contents, and prints a line about the volume.
+// Checks the tables and every file's contents and padding, and prints a line about the volume.
 pub fn check(number: Int, source: Volume) {
   source.refuse_if_unfinished()
   contents = source.read_catalog()
   for index, file in contents.files {
     if read_file(source, file, _ => {}) { continue }
-    entry = contents.entries.find_where(entry => entry.kind == :file(u32(index)))
-    fail Refusal.wrong_contents(contents.path(entry else panic("every file has a name")))
+    fail Refusal.wrong_contents(contents.path_of_file(u32(index)))
   }
 
+  padding.check(source, contents)
   Console.print(
     "volume {number} is sound: {report.of_volume(source.start, source.header, contents)}"
   )

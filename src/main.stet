@@ -6,6 +6,7 @@ import ./create
 import ./damage { Damage }
 import ./inspect
 import ./layout { BlockCount }
+import ./padding
 import ./plan
 import ./refusal { Refusal }
 import ./report
@@ -87,7 +88,9 @@ fn run(command: Command) {
       image = open_to_read(path.path())
       source = volume.find(image, options.volume)
       whole = source.read_catalog()
-      planned = plan.make(source.header, whole, plan.find_folders(whole, paths))
+      folders = plan.find_folders(whole, paths)
+      padding.check(source, whole)
+      planned = plan.make(source.header, whole, folders)
       io.write_stdout(report.of_split(options.volume, source.start, planned, options.moves))
     }
     :list(path, choice) => {

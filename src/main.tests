@@ -111,6 +111,39 @@ test "damaged contents are noticed" with scenarios {
   })
 }
 
+test "bytes after a file's end are damage, which a split doesn't hand over" with scenarios {
+  with_tool(() => {
+    _ = run_command("create image tree --free 5")
+    (path, at) = each(
+      ("/logo", 4 * 4096 + 6),
+      ("/logo", 5 * 4096 - 11),
+      ("/clients/acme/plan", 5 * 4096 + 12000),
+      ("/payroll", 8 * 4096 + 12000),
+    )
+
+    var image = image_bytes()
+    image[at..at + 11].copy_from("OUR PAYROLL")
+    write_file("image", image)
+    for command in ["check image", "plan image /clients/acme", "split image /clients/acme"] {
+      expect run_command(command)
+        == refused("the volume is damaged: the last block of {path} isn't padded with zeros")
+    }
+
+    expect image_bytes() == image
+    expect run_command("cat image /logo") == CommandResult { stdout: "a logo" }
+  })
+}
+
+test "a file that was damaged before a split is still reported after it" with scenarios {
+  with_tool(() => {
+    _ = run_command("create image tree --free 5")
+    write_file("image", image_bytes().replace("a logo", "a lego"))
+    expect run_command("split image /clients/acme").exit_code == 0
+    expect run_command("check image") == refused("the contents of /logo don't match their checksum")
+    expect run_command("cat image /clients/acme/logo --volume 2").exit_code == 1
+  })
+}
+
 // The volume has 4 blocks of headers and tables. Then come the logo in block 4, the plan in 5-7,
 // the payroll in 8-10, and 5 free blocks. Each half needs 8 blocks, so there's just one boundary.
 const acme_report = """

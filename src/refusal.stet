@@ -8,6 +8,7 @@ pub type Refusal =
   | no_such_file(path: Text)
   | no_such_folder(path: Text)
   | wrong_contents(path: Text)
+  | wrong_padding(path: Text)
   | no_room(missing_blocks: Int)
   | unfinished
   | cut_short(cause: Text)
@@ -21,6 +22,9 @@ pub fn Refusal.message(self) -> Text {
     :no_such_file(path) => "the volume has no file {path}"
     :no_such_folder(path) => "the volume has no folder {path}"
     :wrong_contents(path) => "the contents of {path} don't match their checksum"
+    :wrong_padding(path) => {
+      "the volume is damaged: the last block of {path} isn't padded with zeros"
+    }
     :unfinished => "a split was interrupted: finish it with `volsplit resume`"
     :cut_short(cause) => "{cause}. Once that's mended, run `volsplit resume`"
     :report_lost(cause) => "the split is done, but its report wasn't printed: {cause}"

@@ -5,6 +5,7 @@ import ./damage { Damage }
 import ./exchange { Round }
 import ./header { Header, Progress }
 import ./layout { block_size }
+import ./padding
 import ./plan { Plan }
 import ./refusal { Refusal }
 import ./tables
@@ -13,10 +14,12 @@ import ./volume { Volume }
 pub fn split(edit target: Volume, folders: [Text]) -> Plan {
   // Nothing is written until the folders have been found and the plan has been made and rehearsed.
   claim before io.File.write_at(_, _, _) { plan.find_folders returned _ and plan.make returned _ }
+  claim before io.File.write_at(_, _, _) { padding.check returned _ }
   claim never uses files except [files.read, io.File.write_at, io.File.sync]
 
   var whole = target.read_catalog()
   whole.mark_leaving(plan.find_folders(whole, folders))
+  padding.check(target, whole)
 
   // The plan is made from just what the volume will record, so that `resume` makes the same one.
   head = target.header

@@ -1,0 +1,44 @@
+// Checks the bytes between a file's end and the end of its last block. No checksum covers them, but
+// a split hands over whole blocks, so they'd carry whatever had been left there to the other side.
+import ./catalog { Catalog }
+import ./layout { block_size }
+import ./refusal { Refusal }
+import ./volume { Volume }
+
+// A last block that its file doesn't fill.
+type Tail { block: u32, used_bytes: Size, file: u32 }
+
+// Zeroing the padding in place isn't an option, as a torn write could take the file's end with it.
+pub fn check(source: Volume, contents: Catalog) {
+  tails = find_tails(contents)
+  source.read_blocks(tails.map(tail => tail.block), (first, bytes) => {
+    for i in 0..bytes.size / block_size {
+      tail = tails[first + i]
+      if not is_padded(bytes[i * block_size..][..block_size], tail.used_bytes) {
+        fail Refusal.wrong_padding(contents.path_of_file(tail.file))
+      }
+    }
+  })
+}
+
+// They're in the volume's order, so that neighbors are read together.
+fn find_tails(contents: Catalog) -> List<Tail> {
+  var tails = List<Tail>()
+  for index, file in contents.files {
+    used_bytes = file.size % block_size
+    if used_bytes == 0 { continue }
+    tails.push(Tail { block: file.blocks[file.blocks.size - 1], used_bytes, file: u32(index) })
+  }
+
+  tails.sort_by_int(tail => Int(tail.block))
+  tails
+}
+
+const zeros = [u8(0); block_size]
+
+fn is_padded(block: [u8], used_bytes: Size) -> Bool {
+  require block.size == block_size, used_bytes <= block_size
+  claim result == every at in used_bytes..block.size { block[at] == 0 }
+
+  block[used_bytes..] == zeros[used_bytes..]
+}
