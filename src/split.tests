@@ -12,7 +12,13 @@ import ./main as program
 const folders: List<Text> = ["/a", "/a/b", "/a/b/c", "/ab", "/d"]
 
 data ModelFile { paths: List<Text>, contents: Text }
-data Model { files: List<ModelFile>, chosen: List<Text> }
+
+// How the volume is laid out. With neighbors, it's the second of its image's three.
+data Shape { extra_slot_blocks: Size = 0, slot: header.Slot = 0, has_neighbors: Bool = false }
+
+data Model { files: List<ModelFile>, chosen: List<Text>, shape: Shape }
+
+const label_size = "name-0-0".size  // A long name repeats its label.
 
 fn labeled_blocks(id: Int, count: Size) -> Text {
   List.filled_by(count, block => "<data {id}.{block}>".pad_end(4096, '~')).join("")
@@ -20,19 +26,27 @@ fn labeled_blocks(id: Int, count: Size) -> Text {
 
 fn generate(edit rng: random.Rng) -> Model {
   var files = List<ModelFile>(), chosen = List<Text>()
+  has_long_names = rng.chance(0.4)
   for id in 0..rng.below(9) {
     var contents = labeled_blocks(id, rng.below(5)), paths = List<Text>()
     if contents != "" and rng.chance(0.5) { contents.truncate(contents.size - rng.below(4000)) }
     for link in 0..if rng.chance(0.3) { rng.between(2, 3) } else { 1 } {
       folder = if rng.chance(0.2) { "" } else { folders[rng.below(folders.size)][..] }
-      paths.push("{folder}/name-{id}-{link}")
+      name = "name-{id}-{link}".repeat(if has_long_names { rng.between(1, 400) } else { 1 })
+      paths.push("{folder}/{name}")
     }
 
     files.push(ModelFile { paths, contents })
   }
 
   for _ in 0..rng.between(1, 2) { chosen.push(folders[rng.below(folders.size)]) }
-  Model { files, chosen }
+  shape = Shape {
+    extra_slot_blocks: rng.below(3),
+    slot: rng.below(2),
+    has_neighbors: rng.chance(0.5),
+  }
+
+  Model { files, chosen, shape }
 }
 
 fn Model.is_client(self, path: Str) -> Bool {
@@ -47,24 +61,76 @@ fn Model.blocks_on(self, client: Bool) -> Int {
   @files.filter(file => @is_on(file, client)).sum(file => file.contents.size.ceil_div(4096))
 }
 
-// Makes an image from a picture of its data blocks. A digit is the next block of that file, and a
-// dot is a free block, in which something like a deleted file is left.
+fn Model.folders_on(self, client: Bool) -> List<Text> {
+  folders.filter(folder => {
+    leads_to_client = @chosen.any(chosen => chosen.starts_with("{folder}/"))
+    @is_client(folder) == client or leads_to_client and client
+  })
+}
+
+fn name_in(path: Str) -> Str { path.cut_last('/').1 else "" }
+
+// Returns the blocks of a slot that just holds these files and paths, in a volume of this size.
+fn smallest_slot(files: [ModelFile], paths: [Text], volume_blocks: Int) -> Int {
+  file_bytes = files.sum(file => 12 + 4 * file.contents.size.ceil_div(4096))
+  entry_bytes = 11 + paths.sum(path => 11 + name_in(path).size)
+  (volume_blocks.ceil_div(8) + 8 + file_bytes + entry_bytes).ceil_div(4096)
+}
+
+// No volume here has more blocks than this.
+const most_blocks = 200
+
+fn Model.slot_blocks(self) -> Int {
+  paths = folders + @files.flat_map(file => file.paths)
+  smallest_slot(@files, paths, most_blocks) + @shape.extra_slot_blocks
+}
+
+// Returns the blocks that a half of this size needs for its headers and slots.
+fn Model.overhead(self, client: Bool, size: Int) -> Int {
+  if not client { return 2 + 2 * @slot_blocks() }
+  files = @files.filter(file => @is_on(file, true))
+  paths = files.flat_map(file => file.paths).filter(path => @is_client(path))
+  2 + 2 * smallest_slot(files, @folders_on(true) + paths, size)
+}
+
+fn Model.fits(self, client: Bool, size: Int) -> Bool {
+  @overhead(client, size) + @blocks_on(client) <= size
+}
+
+// Something like a deleted file is left wherever a volume has room for it.
+fn leftovers(blocks: Size) -> List<u8> { copy "<deleted>".pad_end(64).repeat(blocks * 64).bytes }
+
+// Returns a volume with these tables, whose other blocks have leftovers.
+fn lay_out(made: tables.Tables) -> List<u8> {
+  var bytes = leftovers(made.header.blocks)
+  bytes[..8192].copy_from(made.header.encode() + made.header.encode())
+  edit slot = bytes[(2 + made.header.slot * made.header.slot_blocks) * 4096..]
+  slot[..made.header.slot_blocks * 4096].fill(0)
+  slot[..made.bytes.size].copy_from(made.bytes)
+  bytes
+}
+
+fn Model.neighbor(self) -> List<u8> {
+  if not @shape.has_neighbors { return [] }
+  lay_out(tables.encode(catalog.of_paths([], []), 5, 1, 0))
+}
+
+fn Model.volume_option(self) -> Str {
+  if @shape.has_neighbors { "--volume 2" } else { "" }
+}
+
+fn Model.split_command(self) -> Text { "split image {@chosen.join(" ")} {@volume_option()}" }
+
+// Makes an image from a picture of the volume's data blocks, and returns that volume. A digit is
+// the next block of that file, and a dot is a free block.
 fn Model.make_image(self, picture: [u8]) -> List<u8> {
-  var image = List.filled(4 * 4096, u8(0))
+  data_start = 2 + 2 * @slot_blocks()
   var files = @files.map(file => {
     File { size: file.contents.size, checksum: crc.crc32c(0, file.contents), blocks: [] }
   })
 
-  for letter in picture {
-    block = image.size / 4096
-    if letter.to_digit(10) is some(id) {
-      image.extend(@files[id].contents.bytes[files[id].blocks.size * 4096..].first_items(4096))
-      files[id].blocks.push(u32(block))
-    } else {
-      image.extend("<deleted>")
-    }
-
-    image.grow_to((block + 1) * 4096, 0)
+  for i, letter in picture {
+    if letter.to_digit(10) is some(id) { files[id].blocks.push(u32(data_start + i)) }
   }
 
   var paths = folders.map(folder => (copy folder[1..], Kind.folder))
@@ -72,11 +138,19 @@ fn Model.make_image(self, picture: [u8]) -> List<u8> {
     for path in file.paths { paths.push((path[1..], :file(u32(id)))) }
   }
 
-  made = tables.encode(catalog.of_paths(files, paths), 4 + picture.size, 1, 0)
-  image[..8192].copy_from(made.header.encode() + made.header.encode())
-  image[8192..][..made.bytes.size].copy_from(made.bytes)
-  write_file("image", image)
-  image
+  contents = catalog.of_paths(files, paths)
+  size = data_start + picture.size
+  var bytes = lay_out(tables.encode(contents, size, @slot_blocks(), @shape.slot))
+  for id, file in files {
+    for i, block in file.blocks {
+      piece = @files[id].contents.bytes[i * 4096..].first_items(4096)
+      bytes[block * 4096..][..4096].fill(0)
+      bytes[block * 4096..][..piece.size].copy_from(piece)
+    }
+  }
+
+  write_file("image", concat([@neighbor(), bytes, @neighbor()]))
+  bytes
 }
 
 fn Model.draw_picture(self, free: Size, edit rng: random.Rng) -> List<u8> {
@@ -99,12 +173,20 @@ fn Model.draw_picture(self, free: Size, edit rng: random.Rng) -> List<u8> {
 
 fn read_image() -> List<u8> { read_file_bytes("image") else panic("there's no image") }
 
-// Returns the fewest misplaced blocks, and the lowest boundary that has them. These volumes are so
-// small that headers and slots take four blocks in each half.
+// Returns what lies between the neighbors, which mustn't have changed.
+fn Model.read_volume(self) -> List<u8> {
+  image = read_image()
+  neighbor = @neighbor()
+  expect image.starts_with(neighbor) and image.ends_with(neighbor)
+  copy image[neighbor.size..image.size - neighbor.size]
+}
+
+// Returns the fewest misplaced blocks, and the lowest boundary that has them.
 fn Model.best_boundary(self, image: [u8]) -> (Int, Int)? {
   size = image.size / 4096
   var candidates = List<(Int, Int)>()
-  for at in 4 + @blocks_on(false)..=size - 4 - @blocks_on(true) {
+  for at in 0..=size {
+    if not (@fits(false, at) and @fits(true, size - at)) { continue }
     var misplaced = 0
     for block in 0..size {
       for id, file in @files {
@@ -119,18 +201,27 @@ fn Model.best_boundary(self, image: [u8]) -> (Int, Int)? {
   candidates.min()
 }
 
+// Reads the free map as FORMAT.md says, and compares it with what the blocks hold.
+fn check_free_map(half: [u8], data_start: Int) {
+  slot_blocks = Int(half.load_le32(12))
+  expect half.load_le32(8) == half.size / 4096 and 2 + 2 * slot_blocks == data_start
+  map = half[(2 + half.load_le32(16) * slot_blocks) * 4096..]
+  for block in 0..half.size / 4096 {
+    bytes = half[block * 4096..][..4096]
+    is_used = block < data_start or bytes.starts_with("<data")
+    expect (map[block / 8] >> (block % 8)) & 1 == Int(is_used)
+    expect is_used or bytes == [u8(0); 4096]
+  }
+}
+
 // Checks one half, cut out as an image of its own.
 fn Model.check_half(self, half: [u8], client: Bool) {
   write_file("half", half)
   expect run_command("check half").stdout.contains(" in {@blocks_on(client)} block")
   expect not half.contains("<deleted>")
+  check_free_map(half, @overhead(client, half.size / 4096))
 
-  var listing = List<Text>()
-  for folder in folders {
-    leads_to_client = @chosen.any(chosen => chosen.starts_with("{folder}/"))
-    if @is_client(folder) == client or leads_to_client and client { listing.push("{folder}/") }
-  }
-
+  var listing = @folders_on(client).map(folder => "{folder}/")
   for id, file in @files {
     if not @is_on(file, client) { expect not half.contains("<data {id}.") }
     for path in file.paths {
@@ -138,7 +229,7 @@ fn Model.check_half(self, half: [u8], client: Bool) {
         listing.push("{path}\t{file.contents.size}")
         expect run_command("cat half {path}").stdout == file.contents
       } else {
-        expect not half.contains(path.cut_last('/').1 else "")
+        expect not half.contains(name_in(path)[..label_size])
       }
     }
   }
@@ -147,7 +238,7 @@ fn Model.check_half(self, half: [u8], client: Bool) {
 }
 
 fn Model.check_split(self, at: Int) {
-  image = read_image()
+  image = @read_volume()
   @check_half(image[..at * 4096], false)
   @check_half(image[at * 4096..], true)
 }
@@ -158,16 +249,16 @@ test "a split agrees with the model" (seed: u64) with scenarios {
   shared = model.files.filter(file => model.is_on(file, false) and model.is_on(file, true))
   copied = shared.sum(file => file.contents.size.ceil_div(4096))
   spare = [-1, 0, 0, 0, 1, 2, 5, 20][rng.below(8)]
-  picture = model.draw_picture(4 + copied + spare, edit rng)
+  picture = model.draw_picture(model.overhead(true, most_blocks) + copied + spare, edit rng)
   scenarios.run(program.main, autostart: false, () => {
     before = model.make_image(picture)
-    result = run_command("split image {model.chosen.join(" ")}")
+    result = run_command(model.split_command())
     (misplaced, at) = model.best_boundary(before) else {
-      expect result.stderr.contains("need 1 more block") and read_image() == before
+      expect result.stderr.contains("need 1 more block") and model.read_volume() == before
       return
     }
 
-    after = read_image()
+    after = model.read_volume()
     expect result.exit_code == 0 and after.size == before.size
     model.check_split(at)
 
@@ -177,7 +268,8 @@ test "a split agrees with the model" (seed: u64) with scenarios {
     })
 
     lines = result.stdout.lines()
-    expect lines[0] == "Boundary: block {at}" and lines[3] == "Blocks moved: {arrivals}"
+    expect lines[0] == "Boundary: block {model.neighbor().size / 4096 + at}"
+    expect lines[3] == "Blocks moved: {arrivals}"
     expect lines[4].ends_with(": {misplaced}") and lines[6].ends_with(": {copied}")
     expect lines[5].ends_with(": {arrivals - misplaced - copied}")
     expect lines[7].ends_with(": {shared.size}")
@@ -191,13 +283,13 @@ test "a split agrees with the model" (seed: u64) with scenarios {
 }
 
 // File 0 is the client's, 1 is kept, and 2, if the picture has it, has names on both sides.
-fn model_of(picture: Str) -> Model {
+fn model_of(picture: Str, shape: Shape = Shape {}) -> Model {
   paths: List<List<Text>> = [["/a/name-0-0"], ["/d/name-1-0"], ["/a/name-2-0", "/d/name-2-1"]]
   files = List.filled_by(3, id => {
     ModelFile { paths: paths[id], contents: labeled_blocks(id, picture.count("{id}")) }
   })
 
-  Model { files, chosen: ["/a"] }
+  Model { files, chosen: ["/a"], shape }
 }
 
 const gridlock = "000....111"    // Every block has to cross, and only the buffer can start them.
