@@ -41,28 +41,29 @@ pub fn split(edit target: Volume, folders: [Text]) -> Plan {
 
 // Finishes a split, if one was interrupted. Returns its plan, unless that had been wiped.
 pub fn resume(edit target: Volume) -> Plan? {
+  // These tables aren't read, as damage to them mustn't hold up a later volume's split.
+  if target.header.phase is :settled {
+    target.mend_header()
+    return none
+  }
+
   whole = target.read_catalog()
   target.mend_header()
-  match target.header.phase {
-    :settled => none
-    :exchanging(progress) => {
-      planned = plan.make(target.header, whole, whole.leaving()) catch Refusal(_) {
-        fail Damage.other_plan
-      }
-
-      if checksum_of(planned) != progress.plan_checksum
-          or progress.rounds_done > planned.rounds.size {
-        fail Damage.other_plan
-      }
-
-      carry_on(edit target, planned, progress)
-      planned
-    }
-    :wiping => {
-      wipe_old_tables(edit target)
-      none
-    }
+  :exchanging(progress) = target.header.phase else {
+    wipe_old_tables(edit target)
+    return none
   }
+
+  planned = plan.make(target.header, whole, whole.leaving()) catch Refusal(_) {
+    fail Damage.other_plan
+  }
+
+  if checksum_of(planned) != progress.plan_checksum or progress.rounds_done > planned.rounds.size {
+    fail Damage.other_plan
+  }
+
+  carry_on(edit target, planned, progress)
+  planned
 }
 
 // A later release may plan differently, and mustn't pick up this one's count of rounds.

@@ -295,30 +295,32 @@ fn model_of(picture: Str, shape: Shape = Shape {}) -> Model {
 const gridlock = "000....111"    // Every block has to cross, and only the buffer can start them.
 const crowded = "0.1002.1..1.0"  // Blocks have to be copied, and cleared away for the tables.
 
+const awkward = Shape { extra_slot_blocks: 1, slot: 1, has_neighbors: true }
+
 test "those two volumes split correctly" with scenarios {
   picture = each(gridlock, crowded)
-  model = model_of(picture)
+  model = model_of(picture, each(Shape {}, awkward))
   scenarios.run(program.main, autostart: false, () => {
     (_, at) = model.best_boundary(model.make_image(picture)) else panic("it fits")
-    expect run_command("split image /a").exit_code == 0
+    expect run_command(model.split_command()).exit_code == 0
     model.check_split(at)
   })
 }
 
 // The outcome has to be the same, to the byte, as that of a split that nothing disturbed.
-fn check_recovery(picture: Str, disturb: fn()) {
-  model = model_of(picture)
+fn Model.check_recovery(self, picture: Str, disturb: fn()) {
   scenarios.run(program.main, autostart: false, () => {
-    before = model.make_image(picture)
-    expect run_command("split image /a").exit_code == 0
+    _ = @make_image(picture)
+    before = read_image()
+    expect run_command(@split_command()).exit_code == 0
     expected = read_image()
 
     write_file("image", before)
     main_host().edit_disk((edit disk) => { disk.garbles_torn_writes = true })
     disturb()
     expect run_command("resume image").exit_code == 0
-    if run_command("list image").stdout.contains("/a/") {
-      expect run_command("split image /a").exit_code == 0  // It hadn't begun.
+    if run_command("list image {@volume_option()}").stdout.contains("/a/") {
+      expect run_command(@split_command()).exit_code == 0  // It hadn't begun.
     }
 
     power_loss()
@@ -327,14 +329,23 @@ fn check_recovery(picture: Str, disturb: fn()) {
 }
 
 test "a split survives a kill, a power cut or a failing disk at any point" with scenarios {
-  check_recovery(each(gridlock, crowded), () => simulate(() => {
-    _ = run_command("split image /a")
-  }))
+  picture = each(gridlock, crowded)
+  model = model_of(picture, each(Shape {}, awkward))
+  model.check_recovery(picture, () => simulate(() => { _ = run_command(model.split_command()) }))
 }
 
-fn split_until_failure(changes: Int) -> CommandResult {
+// The tables take several blocks in each half, so a power cut can leave them half written.
+test "so does one whose tables take several blocks" with scenarios {
+  picture = "0.1002.1...1..0.."
+  var model = model_of(picture, Shape { slot: each(0, 1) })
+  for edit file in model.files { file.paths[0].add("_".repeat(4096)) }
+  expect model.slot_blocks() == 4 and model.overhead(true, most_blocks) == 8
+  model.check_recovery(picture, () => simulate(() => { _ = run_command("split image /a") }))
+}
+
+fn split_until_failure(changes: Int, command: Str = "split image /a") -> CommandResult {
   main_host().edit_disk((edit disk) => { disk.failing_changes = [changes] })
-  result = run_command("split image /a")
+  result = run_command(command)
   main_host().edit_disk((edit disk) => { disk.failing_changes = [] })
   result
 }
@@ -345,9 +356,63 @@ const change_count = 72
 test "so does the resume that follows" with scenarios {
   set_time_limit(120s)
   changes = each(0..change_count)
-  check_recovery(gridlock, () => {
+  model_of(gridlock).check_recovery(gridlock, () => {
     expect split_until_failure(changes).stderr.contains("run `volsplit resume`")
     simulate(() => { _ = run_command("resume image") })
+  })
+}
+
+// These failures are spread over the steps of the split.
+test "and the resume of a volume that has neighbors and larger slots" with scenarios {
+  set_time_limit(120s)
+  changes = each(8, 15, 22, 29, 36, 43, 50, 57)
+  model = model_of(gridlock, awkward)
+  model.check_recovery(gridlock, () => {
+    expect split_until_failure(changes, model.split_command()).exit_code == 1
+    simulate(() => { _ = run_command("resume image") })
+  })
+}
+
+test "the splits of two volumes in one image are both resumed" with scenarios {
+  model = model_of(gridlock, Shape { slot: 1 })
+  scenarios.run(program.main, autostart: false, () => {
+    before = model.make_image(gridlock)
+    _ = run_command("split image /a")
+    after = read_image()
+
+    write_file("image", before + before)
+    expect split_until_failure(20, "split image /a --volume 2").exit_code == 1
+    expect split_until_failure(20).exit_code == 1
+    expect run_command("resume image").stdout.lines().filter(line => line.starts_with("Finished"))
+      == ["Finished the split of volume 1.", "Finished the split of volume 3."]
+    expect read_image() == after + after
+  })
+}
+
+test "resume mends either copy of a header" with scenarios {
+  scenarios.run(program.main, autostart: false, () => {
+    before = model_of(gridlock).make_image(gridlock)
+    var image = copy before
+    image[each(0, 4096)] ^= 1
+    write_file("image", image)
+    expect run_command("resume image") == CommandResult {} and read_image() == before
+  })
+}
+
+test "a split is resumed even if an earlier volume's tables are damaged" with scenarios {
+  model = model_of(gridlock, awkward)
+  scenarios.run(program.main, autostart: false, () => {
+    (_, at) = model.best_boundary(model.make_image(gridlock)) else panic("it fits")
+    var image = read_image()
+    image[2 * 4096] ^= 1
+    write_file("image", image)
+    expect split_until_failure(20, model.split_command()).stderr.contains("run `volsplit resume`")
+    expect run_command("resume image").exit_code == 0
+
+    image = read_image()
+    image[2 * 4096] ^= 1
+    write_file("image", image)
+    model.check_split(at)
   })
 }
 
