@@ -33,6 +33,10 @@ pub fn find_folders(whole: Catalog, paths: [Text]) -> List<Size> {
 }
 
 pub fn make(head: Header, whole: Catalog, folders: [Size]) -> Plan {
+  claim if succeeds {
+    every round in result.rounds { rehearsal.can_be_interrupted(round, head) }
+  }
+
   Division { kept, client, owners, shared } = sides.divide(whole, folders, head.blocks)
   needs = Needs {
     kept_blocks: head.data_start() + kept.data_blocks(),
@@ -55,7 +59,7 @@ pub fn make(head: Header, whole: Catalog, folders: [Size]) -> Plan {
   }
 
   rounds = exchange.schedule(owners, areas)
-  if not rounds.all(round => rehearsal.is_repeatable(round)) { panic("rounds can be repeated") }
+  if not rounds.all(round => rehearsal.is_safe(round, head)) { panic("rounds can be interrupted") }
   all_moves = rounds.flat_map(round => round)
   origins = rehearsal.trace(all_moves, head.blocks)
   new_kept = rehearsal.relocate(kept, origins[..chosen.at], areas.kept_start, head.blocks)

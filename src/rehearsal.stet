@@ -2,6 +2,7 @@
 // where the blocks ended up here, so a mistake in the schedule is a panic and not a lost file.
 import ./catalog { Catalog, File }
 import ./exchange { Move }
+import ./header { Header }
 import ./layout { BlockCount }
 
 // Returns the block whose first contents are at this one, once the moves have been made in order.
@@ -53,9 +54,33 @@ spec fn is_relocated(before: File, after: File, origins: [u32], data_start: Int)
     }
 }
 
+// However much of the round is done, `resume` finds the header, the tables and the round's sources
+// as they were.
+pub spec fn can_be_interrupted(round: [Move], head: Header) -> Bool {
+  every move in round {
+    is_spare_or_data(move.to, head) and every other in round { move.to != other.from }
+  }
+}
+
+// This is written from FORMAT.md, and not with the header's methods, which it checks.
+pub spec fn is_spare_or_data(block: Int, head: Header) -> Bool {
+  slot_in_use = 2 + head.slot * head.slot_blocks
+  2 <= block < head.blocks and not (slot_in_use <= block < slot_in_use + head.slot_blocks)
+}
+
+pub fn is_safe(round: [Move], head: Header) -> Bool {
+  claim result == can_be_interrupted(round, head)
+
+  spare = head.slot_start(head.spare_slot())
+  is_repeatable(round) and round.all(move => {
+    move.to < head.blocks
+      and (move.to >= head.data_start() or spare <= move.to < spare + head.slot_blocks)
+  })
+}
+
 // Whether a round leaves alone every block that it reads, so that it can be done again after an
 // interruption.
-pub fn is_repeatable(round: [Move]) -> Bool {
+fn is_repeatable(round: [Move]) -> Bool {
   claim result == every move in round {
     every other in round { move.to != other.from }
   }

@@ -30,3 +30,10 @@ test "a round that overwrites one of its sources can't be repeated" {
   expect is_repeatable([Move { from: 1, to: 0 }, Move { from: 1, to: 2 }])
   expect not is_repeatable(swap_by_0[..2])
 }
+
+test "a move may land in the spare slot or a data block, and nowhere else" {
+  slot = each(0, 1)
+  head = Header { blocks: 9, slot_blocks: 2, slot, tables_bytes: 0, tables_checksum: 0 }
+  allowed = List.filled_by(11, i => u32(i)).filter(to => is_safe([Move { from: 8, to }], head))
+  expect allowed == if slot == 0 { [4, 5, 6, 7] } else { [2, 3, 6, 7] }
+}

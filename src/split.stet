@@ -8,6 +8,7 @@ import ./layout { block_size }
 import ./padding
 import ./plan { Plan }
 import ./refusal { Refusal }
+import ./rehearsal { can_be_interrupted }
 import ./tables
 import ./volume { Volume }
 
@@ -84,7 +85,11 @@ fn checksum_of(planned: Plan) -> u32 {
 }
 
 fn carry_on(edit target: Volume, planned: Plan, progress: Progress) {
+  proved require every round in planned.rounds { can_be_interrupted(round, target.header) }
+
   for index in Int(progress.rounds_done)..planned.rounds.size {
+    invariant target.header == Header { ..old target.header, phase: target.header.phase }
+
     move_blocks(target, planned.rounds[index])
     next = Progress { ..progress, rounds_done: u32(index + 1) }
     target.commit(Header { ..target.header, phase: :exchanging(next) })
@@ -95,6 +100,8 @@ fn carry_on(edit target: Volume, planned: Plan, progress: Progress) {
 }
 
 fn move_blocks(target: Volume, round: Round) {
+  proved require can_be_interrupted(round, target.header)
+
   destinations = round.map(move => move.to)
   target.read_blocks(round.map(move => move.from), (first, bytes) => {
     target.write_blocks(destinations[first..first + bytes.size / block_size], bytes)

@@ -146,6 +146,8 @@ pub fn format(image: io.File, start: Size, new: tables.Tables) {
 // Makes all that's been written durable, and then the new header. Its copies are written in turn,
 // so a power cut can tear only one.
 pub fn Volume.commit(edit self, next: Header) {
+  claim @start == old @start and @header == if succeeds { next } else { old @header }
+
   @image.sync()
   for copy_at in 0..layout.header_blocks {
     @write_run(copy_at, next.encode())
@@ -158,6 +160,8 @@ pub fn Volume.commit(edit self, next: Header) {
 // Makes both copies of the header sound and durable before anything is built on it. An earlier run
 // may have torn one, or written one that reads back but that never reached the disk.
 pub fn Volume.mend_header(edit self) {
+  claim @start == old @start and @header == old @header
+
   // `commit` starts with the first copy, which mustn't be put at risk while it's the only one.
   var second = [u8(0); block_size]
   @read_run(1, edit second)
