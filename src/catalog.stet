@@ -11,6 +11,24 @@ pub data Entry { parent: u32, name: Text, kind: Kind, is_leaving: Bool = false }
 // The entries are in the order that FORMAT.md gives: the root, and then by parent and name.
 pub data Catalog { files: List<File>, entries: List<Entry> }
 
+pub spec fn uses_block(files: [File], block: Int) -> Bool {
+  any file in files {
+    any used in file.blocks { used == block }
+  }
+}
+
+pub spec fn uses_no_block_twice(files: [File]) -> Bool {
+  every f in 0..files.size {
+    every g in 0..files.size {
+      every i in 0..files[f].blocks.size {
+        every j in 0..files[g].blocks.size {
+          if files[f].blocks[i] == files[g].blocks[j] { f == g and i == j }
+        }
+      }
+    }
+  }
+}
+
 // Builds the tree from paths such as "a/b", in any order. Each one's folder has to be among them.
 pub fn of_paths(take files: List<File>, paths: [(Text, Kind)]) -> Catalog {
   var directories = Map<Text, List<(Text, Kind)>>()
