@@ -11,6 +11,59 @@ pub data Entry { parent: u32, name: Text, kind: Kind, is_leaving: Bool = false }
 // The entries are in the order that FORMAT.md gives: the root, and then by parent and name.
 pub data Catalog { files: List<File>, entries: List<Entry> }
 
+// FORMAT.md's rules for a catalog, apart from where its blocks lie.
+pub spec fn is_well_formed(contents: Catalog) -> Bool {
+  is_tree(contents.entries)
+    and links_match(contents.entries, contents.files.size)
+    and contents.files.size < 1 << 32
+    and contents.entries.size < 1 << 32
+    and every file in contents.files { is_storable_file(file) }
+    and every entry in contents.entries { is_storable_entry(entry) }
+}
+
+pub spec fn is_tree(entries: [Entry]) -> Bool {
+  entries.size > 0
+    and entries[0].parent == 0
+    and entries[0].name == ""
+    and entries[0].kind is :folder
+    and every i in 1..entries.size {
+      is_legal_name(entries[i].name)
+        and entries[i].parent < i
+        and entries[entries[i].parent].kind is :folder
+        and comes_before(entries[i - 1], entries[i])
+    }
+}
+
+pub spec fn is_legal_name(name: Str) -> Bool {
+  name != "" and name != "." and name != ".." and not name.has('/') and not name.has(0)
+}
+
+pub spec fn comes_before(first: Entry, second: Entry) -> Bool {
+  first.parent < second.parent or first.parent == second.parent and first.name < second.name
+}
+
+// Every name leads to a file that exists, and every file has a name.
+pub spec fn links_match(entries: [Entry], file_count: Int) -> Bool {
+  every entry in entries {
+    if entry.kind is :file(file) { file < file_count }
+  }
+    and every file in 0..file_count {
+      any entry in entries { names_file(entry, file) }
+    }
+}
+
+pub spec fn names_file(entry: Entry, file: Int) -> Bool {
+  entry.kind is :file(index) and index == file
+}
+
+pub spec fn is_storable_file(file: File) -> Bool {
+  file.blocks.size == (file.size + 4095) / 4096 and file.blocks.size < 1 << 32
+}
+
+pub spec fn is_storable_entry(entry: Entry) -> Bool {
+  entry.name.size < 1 << 16 and (entry.kind is :folder or not entry.is_leaving)
+}
+
 pub spec fn uses_block(files: [File], block: Int) -> Bool {
   any file in files {
     any used in file.blocks { used == block }

@@ -11,6 +11,8 @@ const folder_kind = 1
 const leaving_kind = 2
 
 pub fn encode(contents: Catalog) -> List<u8> {
+  claim result.size == encoded_size(contents)
+
   var bytes = List<u8>()
   bytes.put_le32(u32.of(contents.files.size) else panic("a file's index fits in 32 bits"))
   bytes.put_le32(u32.of(contents.entries.size) else panic("an entry's index fits in 32 bits"))
@@ -36,11 +38,23 @@ pub fn encode(contents: Catalog) -> List<u8> {
   bytes
 }
 
+// The catalog's size in bytes, by FORMAT.md.
+pub spec fn encoded_size(contents: Catalog) -> Int {
+  8
+    + contents.files.sum(file => 12 + 4 * file.blocks.size)
+    + contents.entries.sum(entry => 11 + entry.name.size)
+}
+
 pub fn load(contents: Catalog) -> layout.Load {
+  claim result.data_blocks == contents.files.sum(file => file.blocks.size)
+  claim result.catalog_bytes == encoded_size(contents)
+
   layout.Load { data_blocks: contents.data_blocks(), catalog_bytes: encode(contents).size }
 }
 
 pub fn decode(bytes: [u8]) -> Catalog fails Damage {
+  claim if succeeds { catalog.is_well_formed(result) }
+
   var input = cursor.new(bytes)
   contents = read_catalog(edit input) catch cursor.Error(_) { fail Damage.short_catalog }
   if not input.is_at_end() { fail Damage.long_catalog }
@@ -50,6 +64,13 @@ pub fn decode(bytes: [u8]) -> Catalog fails Damage {
 }
 
 fn read_catalog(edit input: Cursor) -> Catalog {
+  claim if succeeds {
+    result.files.size < 1 << 32
+      and result.entries.size < 1 << 32
+      and every file in result.files { catalog.is_storable_file(file) }
+      and every entry in result.entries { catalog.is_storable_entry(entry) }
+  }
+
   file_count = input.le32()
   entry_count = input.le32()
   var files = List<File>(), entries = List<Entry>()
@@ -59,6 +80,8 @@ fn read_catalog(edit input: Cursor) -> Catalog {
 }
 
 fn read_file(edit input: Cursor) -> File {
+  claim if succeeds { catalog.is_storable_file(result) }
+
   size = input.le64()
   checksum = input.le32()
   if size > layout.max_blocks * layout.block_size { fail Damage.short_catalog }
@@ -68,6 +91,8 @@ fn read_file(edit input: Cursor) -> File {
 }
 
 fn read_entry(edit input: Cursor) -> Entry {
+  claim if succeeds { catalog.is_storable_entry(result) }
+
   parent = input.le32()
   code = input.u8()
   file = input.le32()
@@ -87,6 +112,8 @@ fn is_name(name: Str) -> Bool {
 }
 
 fn check_tree(entries: [Entry]) {
+  claim succeeds == catalog.is_tree(entries)
+
   root = entries.first() else fail Damage.bad_root
   if root.parent != 0 or root.name != "" or root.kind is :file(_) { fail Damage.bad_root }
   for i in 1..entries.size {
@@ -101,8 +128,14 @@ fn check_tree(entries: [Entry]) {
 }
 
 fn check_links(contents: Catalog) {
+  claim succeeds == catalog.links_match(contents.entries, contents.files.size)
+
   var is_named = List.filled(contents.files.size, false)
-  for entry in contents.entries {
+  for at, entry in contents.entries {
+    invariant every file in 0..is_named.size {
+      is_named[file] == any earlier in contents.entries[..at] { catalog.names_file(earlier, file) }
+    }
+
     :file(index) = entry.kind else continue
     if index >= is_named.size { fail Damage.missing_file }
     is_named[index] = true

@@ -65,6 +65,7 @@ pub fn encode(
 
 pub fn decode(head: Header, bytes: [u8]) -> Catalog fails Damage {
   claim if succeeds { is_self_contained(head, bytes, result) }
+  claim if succeeds { catalog.is_well_formed(result) }
 
   if crc.crc32c(0, bytes) != head.tables_checksum { fail Damage.bad_tables }
   map_size = layout.free_map_bytes(head.blocks)
