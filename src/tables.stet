@@ -11,7 +11,7 @@ import ./layout { BlockCount }
 // Tables that are ready to be written, and the header that describes them.
 pub data Tables { header: Header, bytes: List<u8> }
 
-// These three are written from FORMAT.md. Each of the files' blocks is one of the volume's own data
+// These are written from FORMAT.md. Each of the files' blocks is one of the volume's own data
 // blocks, and none is used twice.
 pub spec fn stays_inside(files: [File], data_start: Int, blocks: Int) -> Bool {
   uses_no_block_twice(files) and every file in files {
@@ -76,6 +76,19 @@ pub fn decode(head: Header, bytes: [u8]) -> Catalog fails Damage {
   }
 
   contents
+}
+
+// What's written is accepted when it's read, and is the same catalog.
+pub proof fn reads_back(
+  contents: Catalog,
+  blocks: BlockCount,
+  slot_blocks: BlockCount,
+  slot: Slot,
+) {
+  require catalog.is_well_formed(contents)
+  claim if encode(contents, blocks, slot_blocks, slot) returns made {
+    decode(made.header, made.bytes) == contents
+  }
 }
 
 fn free_map(contents: Catalog, data_start: Int, blocks: BlockCount) -> List<u8> fails Damage {
