@@ -64,6 +64,46 @@ pub spec fn is_storable_entry(entry: Entry) -> Bool {
   entry.name.size < 1 << 16 and (entry.kind is :folder or not entry.is_leaving)
 }
 
+// Returns the names that lead from the root to this entry.
+pub spec fn names_to(entries: [Entry], index: Int) -> List<Text> {
+  decreases max(index, 0)
+
+  if not has_parent(entries, index) { return [] }
+  names_to(entries, entries[index].parent) + [entries[index].name]
+}
+
+// Whether the entry is top, or is anywhere below it.
+pub spec fn is_under(entries: [Entry], index: Int, top: Int) -> Bool {
+  decreases max(index, 0)
+
+  index == top or has_parent(entries, index) and is_under(entries, entries[index].parent, top)
+}
+
+pub spec fn has_parent(entries: [Entry], index: Int) -> Bool {
+  0 < index < entries.size and entries[index].parent < index
+}
+
+pub proof fn entries_are_in_order(entries: [Entry], first: Int, second: Int) {
+  require is_tree(entries), 0 <= first < second < entries.size
+  decreases second
+  claim comes_before(entries[first], entries[second])
+
+  if first < second - 1 { entries_are_in_order(entries, first, second - 1) }
+}
+
+pub proof fn paths_are_unique(entries: [Entry], first: Int, second: Int) {
+  require is_tree(entries), 0 <= first < entries.size, 0 <= second < entries.size
+  require names_to(entries, first) == names_to(entries, second)
+  decreases first
+  claim first == second
+
+  if first > 0 and second > 0 {
+    paths_are_unique(entries, entries[first].parent, entries[second].parent)
+    if first < second { entries_are_in_order(entries, first, second) }
+    if second < first { entries_are_in_order(entries, second, first) }
+  }
+}
+
 pub spec fn uses_block(files: [File], block: Int) -> Bool {
   any file in files {
     any used in file.blocks { used == block }
@@ -142,13 +182,37 @@ pub fn Catalog.path_of_file(self, file: u32) -> Text {
 
 pub fn Catalog.data_blocks(self) -> Size { @files.sum(file => file.blocks.size) }
 
+pub spec fn Catalog.has_folder_at(self, index: Int) -> Bool {
+  0 <= index < @entries.size and @entries[index].kind is :folder
+}
+
 // Marks just the folders at these indexes.
 pub fn Catalog.mark_leaving(edit self, folders: [Size]) {
+  proved require every folder in folders { @has_folder_at(folder) }
+  claim @files == old @files and @entries.size == old @entries.size
+  claim every i, entry in @entries {
+    entry == Entry { ..(old @entries)[i], is_leaving: folders.any(folder => folder == i) }
+  }
+
+  claim if is_well_formed(old self) { is_well_formed(self) }
+
   for edit entry in @entries { entry.is_leaving = false }
-  for folder in folders { @entries[folder].is_leaving = true }
+  for done, folder in folders {
+    invariant every i, entry in @entries {
+      entry
+        == Entry { ..(old @entries)[i], is_leaving: folders[..done].any(earlier => earlier == i) }
+    }
+
+    @entries[folder].is_leaving = true
+  }
 }
 
 pub fn Catalog.leaving(self) -> List<Size> {
+  claim every index in result { index < @entries.size and @entries[index].is_leaving }
+  claim every i, entry in @entries {
+    if entry.is_leaving { result.has(i) }
+  }
+
   var folders = List<Size>()
   for index, entry in @entries {
     if entry.is_leaving { folders.push(index) }

@@ -25,6 +25,10 @@ pub data Plan {
 
 // Returns the index of each folder's entry.
 pub fn find_folders(whole: Catalog, paths: [Text]) -> List<Size> {
+  claim if succeeds {
+    every index in result { whole.has_folder_at(index) }
+  }
+
   paths.map(path => {
     index = whole.find(path) else fail Refusal.no_such_folder(path)
     if whole.entries[index].kind is :file(_) { fail Refusal.no_such_folder(path) }
@@ -33,6 +37,7 @@ pub fn find_folders(whole: Catalog, paths: [Text]) -> List<Size> {
 }
 
 pub fn make(head: Header, whole: Catalog, folders: [Size]) -> Plan {
+  proved require catalog.is_well_formed(whole)
   claim if succeeds {
     every round in result.rounds { rehearsal.can_be_interrupted(round, head) }
   }

@@ -1,5 +1,6 @@
 // Decides which half each name, file and block belongs to.
-import ./catalog { Catalog, Entry, File, Kind }
+import ./catalog { Catalog }
+import ./subset
 
 pub table Owner | is_kept: Bool | is_client: Bool {
   nobody        | false         | false
@@ -26,6 +27,8 @@ pub data Division { kept: Catalog, client: Catalog, owners: List<Owner>, shared:
 
 // The client gets the entries at these indexes and all that's below them, at the same paths.
 pub fn divide(whole: Catalog, folders: [Size], volume_blocks: Size) -> Division {
+  proved require catalog.is_well_formed(whole)
+
   var is_client = List.filled(whole.entries.size, false)
   for folder in folders { is_client[folder] = true }
   for i, entry in whole.entries { is_client[i] = is_client[i] or is_client[entry.parent] }
@@ -43,38 +46,11 @@ pub fn divide(whole: Catalog, folders: [Size], volume_blocks: Size) -> Division 
   }
 
   Division {
-    kept: subset(whole, is_client.map(is_chosen => not is_chosen)),
-    client: subset(whole, is_client),
+    kept: subset.of(whole, is_client.map(is_chosen => not is_chosen)),
+    client: subset.of(whole, is_client),
     owners,
     shared: shared_files(whole, is_client, file_owners),
   }
-}
-
-// Returns a catalog of the wanted entries, the folders above them, the root, and their files.
-fn subset(whole: Catalog, take wanted: List<Bool>) -> Catalog {
-  wanted[0] = true
-  for i, entry in reverse whole.entries {
-    if wanted[i] { wanted[entry.parent] = true }
-  }
-
-  var files = List<File>(), entries = List<Entry>()
-  var new_entry = List.filled(whole.entries.size, u32(0))
-  var new_file = List<u32?>.filled(whole.files.size, none)
-  for i, entry in whole.entries {
-    if not wanted[i] { continue }
-    var kind = entry.kind
-    if entry.kind is :file(file) {
-      index = new_file[file] else u32(files.size)
-      if index == files.size { files.push(whole.files[file]) }
-      new_file[file] = index
-      kind = :file(index)
-    }
-
-    new_entry[i] = u32(entries.size)
-    entries.push(Entry { parent: new_entry[entry.parent], name: entry.name, kind })
-  }
-
-  Catalog { files, entries }
 }
 
 fn shared_files(whole: Catalog, is_client: [Bool], file_owners: [Owner]) -> List<SharedFile> {

@@ -1,3 +1,4 @@
+import ./catalog { File }
 import ./catalog_format
 
 fn one_block(block: u32) -> File { File { size: 1, checksum: block, blocks: [block] } }

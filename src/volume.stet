@@ -120,6 +120,10 @@ pub fn Volume.erase(self, blocks: [u32]) {
 }
 
 pub fn Volume.read_catalog(self) -> Catalog {
+  claim if succeeds {
+    catalog.is_well_formed(result) and catalog.uses_no_block_twice(result.files)
+  }
+
   var bytes = List.filled(@header.tables_bytes, u8(0))
   @read_run(@header.slot_start(@header.slot), edit bytes)
   tables.decode(@header, bytes)
