@@ -37,7 +37,7 @@ pub fn find_folders(whole: Catalog, paths: [Text]) -> List<Size> {
 }
 
 pub fn make(head: Header, whole: Catalog, folders: [Size]) -> Plan {
-  proved require catalog.is_well_formed(whole)
+  proved require catalog.is_well_formed(whole) and catalog.uses_no_block_twice(whole.files)
   claim if succeeds {
     every round in result.rounds { rehearsal.can_be_interrupted(round, head) }
   }

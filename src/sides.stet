@@ -1,6 +1,11 @@
 // Decides which half each name, file and block belongs to.
-import ./catalog { Catalog }
-import ./subset
+part proofs/sides
+
+import ./catalog {
+  Catalog, Entry, File, is_under, is_well_formed, names_file, names_to, uses_block,
+  uses_no_block_twice,
+}
+import ./subset { is_copy }
 
 pub table Owner | is_kept: Bool | is_client: Bool {
   nobody        | false         | false
@@ -25,32 +30,181 @@ pub data SharedFile { kept_paths: List<Text> = [], client_paths: List<Text> = []
 // The two catalogs still have the whole volume's block numbers. owners has an item for each block.
 pub data Division { kept: Catalog, client: Catalog, owners: List<Owner>, shared: List<SharedFile> }
 
+pub spec fn is_assigned_to_client(whole: Catalog, folders: [Size], index: Int) -> Bool {
+  any folder in folders { is_under(whole.entries, index, folder) }
+}
+
+// The half has each of its side's paths, with the same contents. All that it has besides is the
+// root, and for the client, the folders that lead to the chosen ones.
+pub spec fn holds_side(half: Catalog, whole: Catalog, folders: [Size], client: Bool) -> Bool {
+  every i in 0..whole.entries.size {
+    if is_assigned_to_client(whole, folders, i) == client {
+      any j in 0..half.entries.size { is_copy(whole, i, half, j) }
+    }
+  }
+    and every j in 1..half.entries.size {
+      any i in 0..whole.entries.size {
+        is_copy(whole, i, half, j) and may_be_on(whole, folders, i, client)
+      }
+    }
+}
+
+pub spec fn may_be_on(whole: Catalog, folders: [Size], index: Int, client: Bool) -> Bool {
+  is_assigned_to_client(whole, folders, index) == client
+    or client and any folder in folders { is_under(whole.entries, folder, index) }
+}
+
+// The harm that this rules out: neither side can find a file at a path that went to the other.
+pub proof fn no_file_crosses(
+  half: Catalog,
+  whole: Catalog,
+  folders: [Size],
+  client: Bool,
+  i: Int,
+  j: Int,
+) {
+  require is_well_formed(whole), holds_side(half, whole, folders, client)
+  require 0 <= i < whole.entries.size, whole.entries[i].kind is :file(_)
+  require is_assigned_to_client(whole, folders, i) != client, 0 <= j < half.entries.size
+  claim names_to(half.entries, j) != names_to(whole.entries, i)
+
+  prove every other in 0..whole.entries.size {
+    if names_to(whole.entries, other) == names_to(whole.entries, i) { other == i }
+  } by {
+    catalog.paths_are_unique(whole.entries, other, i)
+  }
+
+  prove every folder in folders {
+    if is_under(whole.entries, folder, i) { folder == i }
+  } by {
+    nothing_is_under_a_file(whole.entries, folder, i)
+  }
+}
+
 // The client gets the entries at these indexes and all that's below them, at the same paths.
 pub fn divide(whole: Catalog, folders: [Size], volume_blocks: Size) -> Division {
-  proved require catalog.is_well_formed(whole)
+  proved require is_well_formed(whole) and uses_no_block_twice(whole.files)
+  claim holds_side(result.kept, whole, folders, false)
+  claim holds_side(result.client, whole, folders, true)
+  claim is_well_formed(result.kept) and uses_no_block_twice(result.kept.files)
+  claim is_well_formed(result.client) and uses_no_block_twice(result.client.files)
+  claim result.owners.size == volume_blocks
+  claim every block, owner in result.owners {
+    owner.is_kept == uses_block(result.kept.files, block)
+      and owner.is_client == uses_block(result.client.files, block)
+  }
+
+  is_client = assign_entries(whole, folders)
+  file_owners = assign_files(whole, is_client)
+  owners = assign_blocks(whole.files, file_owners, volume_blocks)
+  kept = half_for(whole, proof_only(folders), is_client, false)
+  client = half_for(whole, proof_only(folders), is_client, true)
+  proof owners_match(kept, whole, is_client, file_owners, owners, false)
+  proof owners_match(client, whole, is_client, file_owners, owners, true)
+  Division { kept, client, owners, shared: shared_files(whole, is_client, file_owners) }
+}
+
+// Returns whether each entry is the client's.
+fn assign_entries(whole: Catalog, folders: [Size]) -> List<Bool> {
+  proved require catalog.is_tree(whole.entries)
+  claim is_assignment(result, whole, folders)
 
   var is_client = List.filled(whole.entries.size, false)
-  for folder in folders { is_client[folder] = true }
-  for i, entry in whole.entries { is_client[i] = is_client[i] or is_client[entry.parent] }
+  for done, folder in folders {
+    invariant every k in 0..is_client.size {
+      is_client[k] == any earlier in folders[..done] { earlier == k }
+    }
+
+    is_client[folder] = true
+  }
+
+  for i, entry in whole.entries {
+    invariant every k in 0..i { is_client[k] == is_assigned_to_client(whole, folders, k) }
+    invariant every k in i..is_client.size {
+      is_client[k] == any folder in folders { folder == k }
+    }
+
+    is_client[i] = is_client[i] or is_client[entry.parent]
+  }
+
+  is_client
+}
+
+fn assign_files(whole: Catalog, is_client: [Bool]) -> List<Owner> {
+  proved require is_client.size == whole.entries.size
+  claim are_file_owners(result, whole, is_client, whole.entries.size)
 
   var file_owners = List.filled(whole.files.size, Owner.nobody)
   for i, entry in whole.entries {
+    invariant are_file_owners(file_owners, whole, is_client, i)
+
     if entry.kind is :file(file) {
       file_owners[file] = file_owners[file].with_side(is_client[i])
     }
   }
 
+  file_owners
+}
+
+fn assign_blocks(files: [File], file_owners: [Owner], volume_blocks: Size) -> List<Owner> {
+  proved require uses_no_block_twice(files) and file_owners.size == files.size
+  claim result.size == volume_blocks and are_block_owners(result, files, file_owners)
+
   var owners = List.filled(volume_blocks, Owner.nobody)
-  for i, file in whole.files {
-    for block in file.blocks { owners[block] = file_owners[i] }
+  for i, file in files {
+    invariant are_block_owners(owners, files[..i], file_owners)
+
+    for done, block in file.blocks {
+      invariant every f in 0..i {
+        every used in files[f].blocks { used < owners.size and owners[used] == file_owners[f] }
+      }
+
+      invariant every k in 0..done {
+        file.blocks[k] < owners.size and owners[file.blocks[k]] == file_owners[i]
+      }
+
+      invariant every other, owner in owners {
+        owner is :nobody or uses_block(files[..i + 1], other)
+      }
+
+      owners[block] = file_owners[i]
+    }
   }
 
-  Division {
-    kept: subset.of(whole, is_client.map(is_chosen => not is_chosen)),
-    client: subset.of(whole, is_client),
-    owners,
-    shared: shared_files(whole, is_client, file_owners),
+  owners
+}
+
+fn half_for(
+  whole: Catalog,
+  folders: ProofOnly<[Size]>,
+  is_client: [Bool],
+  client: Bool,
+) -> Catalog {
+  proved require is_well_formed(whole) and uses_no_block_twice(whole.files)
+  proved require is_assignment(is_client, whole, folders)
+  claim is_well_formed(result) and uses_no_block_twice(result.files)
+  claim holds_side(result, whole, folders, client)
+  claim has_files_of_side(result, whole, is_client, client)
+
+  wanted = is_client.map(is_chosen => is_chosen == client)
+  prove every top in 0..wanted.size {
+    if subset.leads_to_wanted(whole.entries, wanted, top) {
+      may_be_on(whole, folders, top, client) and (whole.entries[top].kind is :folder or wanted[top])
+    }
+  } by {
+    what_leads_to_a_side(whole, folders, wanted, client, top)
   }
+
+  half = subset.of(whole, wanted)
+  prove every entry in half.entries {
+    if entry.kind is :file(index) { is_file_of_side(half.files[index], whole, is_client, client) }
+  }
+
+  prove every index in 0..half.files.size {
+    is_file_of_side(half.files[index], whole, is_client, client)
+  }
+
+  half
 }
 
 fn shared_files(whole: Catalog, is_client: [Bool], file_owners: [Owner]) -> List<SharedFile> {

@@ -1,4 +1,3 @@
-import ./catalog { File }
 import ./catalog_format
 
 fn one_block(block: u32) -> File { File { size: 1, checksum: block, blocks: [block] } }
