@@ -52,7 +52,7 @@ pub fn choose(owners: [Owner], needs: Needs) -> Boundary? {
   best
 }
 
-spec fn on_wrong_side(owners: [Owner], at: Int) -> Int {
+pub spec fn on_wrong_side(owners: [Owner], at: Int) -> Int {
   owners[..at].count(owner => owner is :client) + owners[at..].count(owner => owner is :kept)
 }
 

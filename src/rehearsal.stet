@@ -6,7 +6,7 @@ import ./header { Header }
 import ./layout { BlockCount }
 
 // Returns the block whose first contents are at this one, once the moves have been made in order.
-spec fn origin_of(moves: [Move], block: Int) -> Int {
+pub spec fn origin_of(moves: [Move], block: Int) -> Int {
   last = moves.last() else return block
   origin_of(moves[..moves.size - 1], if last.to == block { Int(last.from) } else { block })
 }
@@ -27,6 +27,8 @@ pub fn trace(moves: [Move], blocks: BlockCount) -> List<u32> {
 pub fn relocate(half: Catalog, origins: [u32], data_start: Size, whole_blocks: Size) -> Catalog {
   claim result.entries == half.entries and result.files.size == half.files.size
   claim every i, file in result.files { is_relocated(half.files[i], file, origins, data_start) }
+  claim if catalog.is_well_formed(half) { catalog.is_well_formed(result) }
+  claim if catalog.uses_no_block_twice(half.files) { catalog.uses_no_block_twice(result.files) }
 
   var places = List.filled(whole_blocks, u32(0))
   for place in data_start..origins.size { places[origins[place]] = u32(place) }
