@@ -16,6 +16,7 @@ pub fn split(edit target: Volume, folders: [Text]) -> Plan {
   // Nothing is written until the folders have been found and the plan has been made and rehearsed.
   claim before io.File.write_at(_, _, _) { plan.find_folders returned _ and plan.make returned _ }
   claim before io.File.write_at(_, _, _) { padding.check returned _ }
+  claim before io.File.write_at(_, at, bytes) { (old target).covers(at, bytes.size) }
   claim never uses files except [files.read, io.File.write_at, io.File.sync]
 
   var whole = target.read_catalog()
@@ -42,6 +43,9 @@ pub fn split(edit target: Volume, folders: [Text]) -> Plan {
 
 // Finishes a split, if one was interrupted. Returns its plan, unless that had been wiped.
 pub fn resume(edit target: Volume) -> Plan? {
+  claim before io.File.write_at(_, at, bytes) { (old target).covers(at, bytes.size) }
+  claim never uses files except [files.read, io.File.write_at, io.File.sync]
+
   // These tables aren't read, as damage to them mustn't hold up a later volume's split.
   if target.header.phase is :settled {
     target.mend_header()
@@ -86,6 +90,8 @@ fn checksum_of(planned: Plan) -> u32 {
 
 fn carry_on(edit target: Volume, planned: Plan, progress: Progress) {
   proved require every round in planned.rounds { can_be_interrupted(round, target.header) }
+  proved require planned.divides(target.header)
+  claim before io.File.write_at(_, at, bytes) { (old target).covers(at, bytes.size) }
 
   for index in Int(progress.rounds_done)..planned.rounds.size {
     invariant target.header == Header { ..old target.header, phase: target.header.phase }

@@ -27,6 +27,11 @@ pub fn open(image: io.File, start: Size) -> Volume {
 // Returns the block of the image that comes after this volume.
 pub fn Volume.end(self) -> Size { @start + @header.blocks }
 
+// Whether these bytes of the image all lie in this volume.
+pub spec fn Volume.covers(self, at: Int, size: Int) -> Bool {
+  4096 * @start <= at and at + size <= 4096 * (@start + @header.blocks)
+}
+
 // Returns the volume that follows this one in the image.
 pub fn Volume.next(self) -> Volume? {
   if @end() * block_size == @image.size() { none } else { open(@image, @end()) }
