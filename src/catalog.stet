@@ -65,11 +65,11 @@ pub spec fn is_storable_entry(entry: Entry) -> Bool {
 }
 
 // Returns the names that lead from the root to this entry.
-pub spec fn names_to(entries: [Entry], index: Int) -> List<Text> {
+pub spec fn names_to(entries: [Entry], index: Int) -> List<[u8]> {
   decreases max(index, 0)
 
   if not has_parent(entries, index) { return [] }
-  names_to(entries, entries[index].parent) + [entries[index].name]
+  names_to(entries, entries[index].parent) + [entries[index].name.bytes]
 }
 
 // Whether the entry is top, or is anywhere below it.
@@ -149,15 +149,31 @@ pub fn of_paths(take files: List<File>, paths: [(Text, Kind)]) -> Catalog {
 
 // Returns the index of the entry at this path. Every path starts at the root, with a slash or not.
 pub fn Catalog.find(self, path: Str) -> Size? {
+  proved require is_tree(@entries)
+  claim if result is some(index) {
+    index < @entries.size and names_to(@entries, index) == names_in(path.parts('/'))
+  }
+
   var at: Size = 0
   for name in path.split('/') {
+    invariant at < @entries.size
+      and names_to(@entries, at) + names_in(_rest.remaining()) == names_in(path.parts('/'))
+
     if name != "" and name != "." { at = try @find_in(at, name) }
   }
 
   at
 }
 
+pub spec fn names_in(parts: [[u8]]) -> List<[u8]> {
+  parts.filter(name => name != "".bytes and name != ".".bytes)
+}
+
 fn Catalog.find_in(self, folder: Size, name: Str) -> Size? {
+  claim if result is some(index) {
+    index < @entries.size and @entries[index].parent == folder and @entries[index].name == name
+  }
+
   at = @entries.partition_point(entry => (Int(entry.parent), entry.name[..]) < (Int(folder), name))
   entry = try @entries.get(at)
   if entry.parent == folder and entry.name == name { at } else { none }

@@ -23,6 +23,12 @@ pub fn check(source: Volume, contents: Catalog) {
 
 // They're in the volume's order, so that neighbors are read together.
 fn find_tails(contents: Catalog) -> List<Tail> {
+  claim every file in contents.files {
+    file.size % 4096 == 0 or any tail in result {
+      file.blocks.last() == some(tail.block) and tail.used_bytes == file.size % 4096
+    }
+  }
+
   var tails = List<Tail>()
   for index, file in contents.files {
     used_bytes = file.size % block_size

@@ -25,8 +25,15 @@ pub data Plan {
 
 // Returns the index of each folder's entry.
 pub fn find_folders(whole: Catalog, paths: [Text]) -> List<Size> {
+  proved require catalog.is_tree(whole.entries)
   claim if succeeds {
     every index in result { whole.has_folder_at(index) }
+  }
+
+  claim if succeeds {
+    result.size == paths.size and every i, path in paths {
+      catalog.names_to(whole.entries, result[i]) == catalog.names_in(path.parts('/'))
+    }
   }
 
   paths.map(path => {

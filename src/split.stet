@@ -16,6 +16,16 @@ pub fn split(edit target: Volume, folders: [Text]) -> Plan {
   // Nothing is written until the folders have been found and the plan has been made and rehearsed.
   claim before io.File.write_at(_, _, _) { plan.find_folders returned _ and plan.make returned _ }
   claim before io.File.write_at(_, _, _) { padding.check returned _ }
+
+  // The plan is for the folders that were asked for, and no others.
+  claim before plan.make(_, _, chosen) {
+    any plan.find_folders(_, paths) returned found {
+      paths == folders
+        and (every index in chosen { found.has(index) })
+        and every index in found { chosen.has(index) }
+    }
+  }
+
   claim before io.File.write_at(_, at, bytes) { (old target).covers(at, bytes.size) }
   claim never uses files except [files.read, io.File.write_at, io.File.sync]
 
