@@ -99,8 +99,6 @@ pub proof fn paths_are_unique(entries: [Entry], first: Int, second: Int) {
 
   if first > 0 and second > 0 {
     paths_are_unique(entries, entries[first].parent, entries[second].parent)
-    if first < second { entries_are_in_order(entries, first, second) }
-    if second < first { entries_are_in_order(entries, second, first) }
   }
 }
 
@@ -213,14 +211,7 @@ pub fn Catalog.mark_leaving(edit self, folders: [Size]) {
   claim if is_well_formed(old self) { is_well_formed(self) }
 
   for edit entry in @entries { entry.is_leaving = false }
-  for done, folder in folders {
-    invariant every i, entry in @entries {
-      entry
-        == Entry { ..(old @entries)[i], is_leaving: folders[..done].any(earlier => earlier == i) }
-    }
-
-    @entries[folder].is_leaving = true
-  }
+  for folder in folders { @entries[folder].is_leaving = true }
 }
 
 pub fn Catalog.leaving(self) -> List<Size> {

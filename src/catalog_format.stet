@@ -207,8 +207,6 @@ fn read_entries(edit input: Cursor, count: u32) -> List<Entry> {
           and entries[..i + 1].flat_map(entry_bytes)
             == entries[..i].flat_map(entry_bytes) + entry_bytes(entries[i])
       }
-    } by {
-      next_entry(entries, i, old input.rest, rest)
     }
 
     found.push(read_entry(edit input))

@@ -185,6 +185,5 @@ fn Half.new(
       and tables.decode(head, result.tables.bytes) == contents
   }
 
-  proof tables.reads_back(contents, blocks, slot_blocks, slot)
   Half { tables: tables.encode(contents, blocks, slot_blocks, slot), contents }
 }

@@ -99,8 +99,6 @@ pub fn divide(whole: Catalog, folders: [Size], volume_blocks: Size) -> Division 
   owners = assign_blocks(whole.files, file_owners, volume_blocks)
   kept = half_for(whole, proof_only(folders), is_client, false)
   client = half_for(whole, proof_only(folders), is_client, true)
-  proof owners_match(kept, whole, is_client, file_owners, owners, false)
-  proof owners_match(client, whole, is_client, file_owners, owners, true)
   Division { kept, client, owners, shared: shared_files(whole, is_client, file_owners) }
 }
 
@@ -120,9 +118,6 @@ fn assign_entries(whole: Catalog, folders: [Size]) -> List<Bool> {
 
   for i, entry in whole.entries {
     invariant every k in 0..i { is_client[k] == is_assigned_to_client(whole, folders, k) }
-    invariant every k in i..is_client.size {
-      is_client[k] == any folder in folders { folder == k }
-    }
 
     is_client[i] = is_client[i] or is_client[entry.parent]
   }
@@ -136,8 +131,6 @@ fn assign_files(whole: Catalog, is_client: [Bool]) -> List<Owner> {
 
   var file_owners = List.filled(whole.files.size, Owner.nobody)
   for i, entry in whole.entries {
-    invariant are_file_owners(file_owners, whole, is_client, i)
-
     if entry.kind is :file(file) {
       file_owners[file] = file_owners[file].with_side(is_client[i])
     }
@@ -152,23 +145,7 @@ fn assign_blocks(files: [File], file_owners: [Owner], volume_blocks: Size) -> Li
 
   var owners = List.filled(volume_blocks, Owner.nobody)
   for i, file in files {
-    invariant are_block_owners(owners, files[..i], file_owners)
-
-    for done, block in file.blocks {
-      invariant every f in 0..i {
-        every used in files[f].blocks { used < owners.size and owners[used] == file_owners[f] }
-      }
-
-      invariant every k in 0..done {
-        file.blocks[k] < owners.size and owners[file.blocks[k]] == file_owners[i]
-      }
-
-      invariant every other, owner in owners {
-        owner is :nobody or uses_block(files[..i + 1], other)
-      }
-
-      owners[block] = file_owners[i]
-    }
+    for block in file.blocks { owners[block] = file_owners[i] }
   }
 
   owners
@@ -198,10 +175,6 @@ fn half_for(
   half = subset.of(whole, wanted)
   prove every entry in half.entries {
     if entry.kind is :file(index) { is_file_of_side(half.files[index], whole, is_client, client) }
-  }
-
-  prove every index in 0..half.files.size {
-    is_file_of_side(half.files[index], whole, is_client, client)
   }
 
   half

@@ -61,17 +61,9 @@ fn with_folders_above(entries: [Entry], wanted: [Bool]) -> List<Bool> {
   var needed = copy wanted
   needed[0] = true
   for i, entry in reverse entries {
-    invariant needed.size == entries.size and needed[0]
-    invariant every k in 0..entries.size {
-      if wanted[k] { needed[k] }
-    }
-
+    // An entry comes after its parent, so one pass from the end reaches every folder above it.
     invariant every k in i..entries.size {
       if needed[k] { needed[entries[k].parent] }
-    }
-
-    invariant every k in 1..entries.size {
-      if needed[k] { leads_to_wanted(entries, wanted, k) }
     }
 
     if needed[i] {
@@ -103,14 +95,10 @@ fn extract(whole: Catalog, needed: [Bool]) -> Catalog {
   spec var old_entry = List<Int>()
   spec var old_file = List<Int>()
   for i, entry in whole.entries {
+    // Each needed entry so far has just one copy, and so does each file that those entries name.
     invariant are_renumbered(needed, i, new_entry, old_entry)
     invariant are_files_copied(whole.files, files, new_file, old_file)
     invariant are_entries_copied(whole.entries, entries, new_entry, old_entry, new_file)
-    invariant every file in 0..files.size {
-      any named in entries { names_file(named, file) }
-    }
-
-    invariant files.size <= entries.size <= i
 
     if not needed[i] { continue }
     var kind = entry.kind

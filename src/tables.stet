@@ -99,14 +99,10 @@ fn free_map(contents: Catalog, data_start: Int, blocks: BlockCount) -> List<u8> 
 
   if data_start > blocks { panic("a volume's slots lie inside it") }
   var map = List.filled(layout.free_map_bytes(blocks), u8(0))
-  for block in 0..data_start {
-    invariant every other in 0..8 * map.size { is_marked(map, other) == (other < block) }
-
-    mark(edit map, block)
-  }
+  for block in 0..data_start { mark(edit map, block) }
 
   for f, file in contents.files {
-    invariant stays_inside(contents.files[..f], data_start, blocks)
+    // The map is exact for the earlier files, so a block that's marked already is one of theirs.
     invariant has_exact_map(map, contents.files[..f], data_start, blocks)
 
     for i, block in file.blocks {

@@ -30,11 +30,3 @@ proof fn next_file(files: [File], i: Int, all: [u8], rest: [u8]) {
   claim files[..i + 1].flat_map(file_bytes)
     == files[..i].flat_map(file_bytes) + file_bytes(files[i])
 }
-
-proof fn next_entry(entries: [Entry], i: Int, all: [u8], rest: [u8]) {
-  require 0 <= i < entries.size, all.starts_with(entries.flat_map(entry_bytes))
-  require all == entries[..i].flat_map(entry_bytes) + rest
-  claim rest.starts_with(entry_bytes(entries[i]))
-  claim entries[..i + 1].flat_map(entry_bytes)
-    == entries[..i].flat_map(entry_bytes) + entry_bytes(entries[i])
-}

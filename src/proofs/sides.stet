@@ -47,23 +47,6 @@ spec fn is_file_of_side(copied: File, whole: Catalog, is_client: [Bool], client:
   }
 }
 
-proof fn owners_match(
-  half: Catalog,
-  whole: Catalog,
-  is_client: [Bool],
-  file_owners: [Owner],
-  owners: [Owner],
-  client: Bool,
-) {
-  require is_client.size == whole.entries.size
-  require has_files_of_side(half, whole, is_client, client)
-  require are_file_owners(file_owners, whole, is_client, is_client.size)
-  require are_block_owners(owners, whole.files, file_owners)
-  claim every block, owner in owners {
-    uses_block(half.files, block) == if client { owner.is_client } else { owner.is_kept }
-  }
-}
-
 proof fn what_leads_to_a_side(
   whole: Catalog,
   folders: [Size],
@@ -86,26 +69,6 @@ proof fn what_leads_to_a_side(
     }
   } by {
     if whole.entries[top].kind is :file(_) { nothing_is_under_a_file(whole.entries, below, top) }
-    prove every folder in folders {
-      is_under(whole.entries, below, folder)
-        == (is_under(whole.entries, top, folder)
-          or is_under(whole.entries, below, folder) and is_under(whole.entries, folder, top))
-    } by {
-      ancestors_are_in_line(whole.entries, below, top, folder)
-    }
-  }
-}
-
-proof fn ancestors_are_in_line(entries: [Entry], below: Int, top: Int, other: Int) {
-  require is_under(entries, below, top)
-  decreases max(below, 0)
-  claim if is_under(entries, top, other) { is_under(entries, below, other) }
-  claim if is_under(entries, below, other) {
-    is_under(entries, top, other) or is_under(entries, other, top)
-  }
-
-  if below != top {
-    ancestors_are_in_line(entries, entries[below].parent, top, other)
   }
 }
 

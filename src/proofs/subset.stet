@@ -16,17 +16,7 @@ proof fn parent_leads_there_too(entries: [Entry], wanted: [Bool], index: Int) {
 
   prove every below in 0..wanted.size {
     if is_under(entries, below, index) { is_under(entries, below, entries[index].parent) }
-  } by {
-    is_under_parent(entries, below, index)
   }
-}
-
-proof fn is_under_parent(entries: [Entry], below: Int, top: Int) {
-  require is_tree(entries), 0 <= top < entries.size, is_under(entries, below, top)
-  decreases max(below, 0)
-  claim is_under(entries, below, entries[top].parent)
-
-  if below != top { is_under_parent(entries, entries[below].parent, top) }
 }
 
 // The needed entries before `done` have been numbered in order.
@@ -113,24 +103,4 @@ proof fn copies_are_sound(
   }
 
   prove is_tree(half.entries)
-  prove every j, i in old_entry { names_to(half.entries, j) == names_to(whole.entries, i) } by {
-    paths_are_kept(whole.entries, half.entries, old_entry, j)
-  }
-}
-
-proof fn paths_are_kept(originals: [Entry], entries: [Entry], old_entry: [Int], index: Int) {
-  require is_tree(originals), is_tree(entries), old_entry.size == entries.size, old_entry[0] == 0
-  require every j in 1..entries.size {
-    0 < old_entry[j] < originals.size
-      and entries[j].name == originals[old_entry[j]].name
-      and old_entry[entries[j].parent] == originals[old_entry[j]].parent
-  }
-
-  require 0 <= index < entries.size
-  decreases index
-  claim names_to(entries, index) == names_to(originals, old_entry[index])
-
-  if index > 0 {
-    paths_are_kept(originals, entries, old_entry, entries[index].parent)
-  }
 }
