@@ -48,29 +48,54 @@ The client's volume is everything from the boundary on, and needs nothing else:
 `split`, `plan`, `list` and `cat` use the image's first volume, or the one that `--volume N` names.
 The exit code is 1 for a refusal or a failure, and 2 for a wrong command line.
 
-A split holds 1 MiB of file data in memory, besides the tables and the plan. On a fragmented 4.6 GB
-volume of 200,000 files with 0.4% free, it moved 2.3 GB in under 2 seconds, and used about 100 MB.
+A split holds 1 MiB of file data in memory, besides the tables and the plan. On a fragmented 4.5 GB
+volume of 200,000 files with 0.5% free, it took about 3 seconds, and used about 110 MB.
 
 ## How far to trust it
-**Proved**
-- Given whose each block is and how much each half holds, the boundary is one where both fit, no
-  other such boundary has fewer misplaced blocks, and that count is right. None is found only if
-  there's none. Working out those inputs from the folders is only tested.
-- `split` writes nothing until it has found the folders and made its whole plan, and it doesn't
-  create, remove or rename any file.
-- No bytes can make the readers of headers and catalogs index out of range or overflow.
+The proofs cover the tables and the plan, and where a split may write. What the disk holds afterward
+is only tested. A proof about a result doesn't cover a run that panics, but the whole plan is made
+before the first write, so a panic in planning changes nothing.
 
-**Checked on every split, before the first write,** by checks that are themselves proved
+**Proved of the plan**
+- It's made for the folders that you named, and no others.
+- Each half's catalog has every path of its side, with the same size, checksum and blocks. All that
+  it has besides is the root, and for the client, the folders that lead to the chosen ones. No
+  file's path is on the other side.
+- The boundary is one where both halves fit, no other such boundary has fewer misplaced blocks, and
+  that count is right. A plan fails only if there's no such boundary. "Fit" is as
+  [NOTES.md](NOTES.md) defines it.
+- Each half's new tables are accepted when they're read, and give the planned catalog.
+
+**Proved of tables,** both those that are made and those that are accepted
+- Files point only at their own volume's data blocks, no block is used twice, and the free map is
+  exact. The list of free blocks to erase is just those that the map leaves unmarked.
+- A catalog that's accepted is a tree of legal names, in which every file has a name.
+- No bytes can make the readers of headers and catalogs index out of range or overflow. Only
+  `stet release` proves this one.
+
+**Proved of the writes**
+- `split` writes nothing until it has found the folders, checked the padding and made its whole plan.
+- Splitting a volume or resuming its split writes only inside that volume, and doesn't create,
+  resize, remove or rename any file.
+
+**Checked on every split and resume, before any block moves,** by checks that are themselves proved
 - The planned moves bring each block of each file to the place that its new catalog gives, and that
   place is among the data blocks of its own half.
-- No round of moves overwrites a block that it reads.
+- No round of moves overwrites a header, the slot in use, or a block that it reads.
 
 **Only tested**
-- That every path ends up on its side with the same contents, that the free maps are exact, that
-  neither half keeps the other's names or data, and that the report is right. Whole splits of
-  generated volumes are compared with a model of the spec.
+- That the plan is carried out: every file has the same contents afterward, neither half keeps the
+  other's names or data, and the report is right. Whole splits of generated volumes are compared
+  with a model of the spec. They have slots of several sizes, tables in either slot, leftovers in
+  their free blocks and spare slot, and neighbors.
+- That a folder which exists is found, and that a header reads back as it was written.
+- That stray bytes after a file's end are noticed. Listing the last blocks and testing one for zeros
+  are proved, but reading them isn't.
 - That the exchange succeeds whenever the halves fit, with every arrangement of seven blocks, and
   longer generated ones.
+- That a split's memory doesn't grow with its data: one that moves 32 MiB stays within 3 MiB. The
+  tables and the plan do grow with the volume.
 - That a split can be finished after a kill, a power cut or a disk error at any write or sync, even
-  if that happens again during `resume`. This uses a simulated disk, and one real kill.
+  if that happens again during `resume`. This uses a few small volumes of different shapes on a
+  simulated disk, and one real kill.
 - That commands which run at once take turns.
