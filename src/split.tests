@@ -309,6 +309,14 @@ test "those two volumes split correctly" with scenarios {
   })
 }
 
+fn nothing_to_finish(volumes: Str) -> Text {
+  """
+    There's no split to finish, and the image has {volumes}.
+    If a split was interrupted before it began, run it again.
+
+    """
+}
+
 // The outcome has to be the same, to the byte, as that of a split that nothing disturbed.
 fn Model.check_recovery(self, picture: Str, disturb: fn()) {
   scenarios.run(program.main, autostart: false, () => {
@@ -350,6 +358,15 @@ fn split_until_failure(changes: Int, command: Str = "split image /a") -> Command
   result = run_command(command)
   main_host().edit_disk((edit disk) => { disk.failing_changes = [] })
   result
+}
+
+test "resume says so when the split that sent you to it hadn't begun" with scenarios {
+  scenarios.run(program.main, autostart: false, () => {
+    before = model_of(gridlock).make_image(gridlock)
+    expect split_until_failure(0).stderr.contains("run `volsplit resume`")
+    expect run_command("resume image") == CommandResult { stdout: nothing_to_finish("1 volume") }
+    expect read_image() == before
+  })
 }
 
 // The writes and syncs of that split, so that the next test fails each of them.
