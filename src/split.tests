@@ -317,7 +317,8 @@ fn nothing_to_finish(volumes: Str) -> Text {
     """
 }
 
-// The outcome has to be the same, to the byte, as that of a split that nothing disturbed.
+// Goes only by what `resume` says, as a user would. The outcome has to be the same, to the byte, as
+// that of a split that nothing disturbed.
 fn Model.check_recovery(self, picture: Str, disturb: fn()) {
   scenarios.run(program.main, autostart: false, () => {
     _ = @make_image(picture)
@@ -328,9 +329,19 @@ fn Model.check_recovery(self, picture: Str, disturb: fn()) {
     write_file("image", before)
     main_host().edit_disk((edit disk) => { disk.garbles_torn_writes = true })
     disturb()
-    expect run_command("resume image").exit_code == 0
-    if run_command("list image {@volume_option()}").stdout.contains("/a/") {
-      expect run_command(@split_command()).exit_code == 0  // It hadn't begun.
+    resumed = run_command("resume image")
+    expect resumed.exit_code == 0
+    (unsplit, done, number) = if @shape.has_neighbors {
+      ("3 volumes", "4 volumes", 2)
+    } else {
+      ("1 volume", "2 volumes", 1)
+    }
+
+    if resumed.stdout == nothing_to_finish(unsplit) {
+      expect run_command(@split_command()).exit_code == 0
+    } else {
+      expect resumed.stdout == nothing_to_finish(done)
+        or resumed.stdout.ends_with("Finished the split of volume {number}.\n")
     }
 
     power_loss()
