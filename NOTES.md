@@ -37,9 +37,11 @@
 - Reports number blocks from the start of the image. The client's volume comes right after the kept
   one, so any later volume's number goes up by one.
 - Until an interrupted split is resumed, every other command refuses that volume and those after it.
-  `resume` prints the report too, unless only the last step was left, and prints nothing if there's
-  no split to finish. It also mends a damaged copy of a header. It doesn't read the tables of a
-  volume that has no split to finish, so damage there is left for `check` to report.
+  `resume` prints the report too, unless only the last step was left. It also mends a damaged copy of
+  a header. It doesn't read the tables of a volume that has no split to finish, so damage there is
+  left for `check` to report.
+- If there's no split to finish, `resume` says so, gives the number of volumes and exits with 0. A
+  split that stopped before its first step was recorded has to be run again.
 - A split checks the volume's tables and its files' padding, but not their checksums, which it
   carries over. So a file that was damaged before is still reported by `check` afterward.
 - `create` never replaces a file, keeps hard links, and refuses symbolic links and special files.

@@ -61,14 +61,21 @@ fn open_to_edit(path: Path) -> io.File {
 }
 
 fn resume_all(image: io.File) {
+  var volumes = 0, has_finished_any = false
   volume.each_in(image, (number, edit found) => {
+    volumes = number
     was_unfinished = found.header.phase is not :settled
     if split.resume(edit found) is some(planned) {
       io.write_stdout(report.of_split(number, found.start, planned, false))
     }
 
-    if was_unfinished { io.write_stdout("Finished the split of volume {number}.\n") }
+    if was_unfinished {
+      has_finished_any = true
+      io.write_stdout("Finished the split of volume {number}.\n")
+    }
   })
+
+  if not has_finished_any { io.write_stdout(report.of_nothing_to_finish(volumes)) }
 }
 
 fn run(command: Command) {

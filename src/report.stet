@@ -39,6 +39,15 @@ pub fn of_split(number: Int, start: Size, split: Plan, lists_moves: Bool) -> Tex
   text
 }
 
+// A split that stopped before it was recorded leaves no sign, so the user goes by the count.
+pub fn of_nothing_to_finish(volumes: Int) -> Text {
+  """
+    There's no split to finish, and the image has {volumes.with_noun("volume", "volumes")}.
+    If a split was interrupted before it began, run it again.
+
+    """
+}
+
 // Adds a line for each run of blocks that moved together.
 fn add_moves(edit text: Text, start: Size, take moves: List<Move>) {
   moves.sort_by_int(move => Int(move.from))

@@ -425,7 +425,8 @@ test "resume mends either copy of a header" with scenarios {
     var image = copy before
     image[each(0, 4096)] ^= 1
     write_file("image", image)
-    expect run_command("resume image") == CommandResult {} and read_image() == before
+    expect run_command("resume image") == CommandResult { stdout: nothing_to_finish("1 volume") }
+    expect read_image() == before
   })
 }
 
@@ -465,7 +466,7 @@ test "a volume that's half split is refused until it's resumed" with scenarios {
 
     expect read_image() == halfway
     expect run_command("resume image").stdout == planned + "Finished the split of volume 1.\n"
-    expect run_command("resume image") == CommandResult {}
+    expect run_command("resume image") == CommandResult { stdout: nothing_to_finish("2 volumes") }
   })
 }
 
