@@ -4,7 +4,7 @@
 import crc
 import random
 import server/scenarios {
-  CommandResult, main_host, power_loss, read_file_bytes, run_command, write_file,
+  CommandResult, main_host, power_loss, read_file_bytes, run_command, start_command, write_file,
 }
 import system { FakeDisk }
 import tasks
@@ -400,6 +400,23 @@ test "and the resume of a volume that has neighbors and larger slots" with scena
   model.check_recovery(gridlock, () => {
     expect split_until_failure(changes, model.split_command()).exit_code == 1
     simulate(() => { _ = run_command("resume image") })
+  })
+}
+
+// Returns the message with which the command fails.
+fn run_with_output_closed(command: Str) -> Text {
+  process = start_command(command)
+  process.close_output()
+  expect process.wait_for_exit(1m) == 1
+  process.stderr()
+}
+
+test "a lost report isn't mistaken for a failed resume" with scenarios {
+  scenarios.run(program.main, autostart: false, () => {
+    _ = model_of(gridlock).make_image(gridlock)
+    _ = split_until_failure(20)
+    expect run_with_output_closed("resume image").starts_with("volsplit: the split is done, but")
+    expect run_command("check image").stdout.lines().size == 2
   })
 }
 
