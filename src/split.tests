@@ -420,6 +420,18 @@ test "a lost report isn't mistaken for a failed resume" with scenarios {
   })
 }
 
+test "a command that can't print says whether it finished a split" with scenarios {
+  scenarios.run(program.main, autostart: false, () => {
+    _ = model_of(gridlock).make_image(gridlock)
+    _ = split_until_failure(each(0..change_count))
+    before = run_command("check image")
+    message = run_with_output_closed(each("resume image", "split image /a", "plan image /a"))
+    after = run_command("check image")
+    expect after == before or after.stdout.lines().size == 2
+    expect message.contains("the split is done") == (after != before)
+  })
+}
+
 test "the splits of two volumes in one image are both resumed" with scenarios {
   model = model_of(gridlock, Shape { slot: 1 })
   scenarios.run(program.main, autostart: false, () => {
