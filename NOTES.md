@@ -42,6 +42,8 @@
   left for `check` to report.
 - If there's no split to finish, `resume` says so, gives the number of volumes and exits with 0. A
   split that stopped before its first step was recorded has to be run again.
+- If `split` or `resume` finishes a split and can't print, it says that the split is done, and stops
+  with exit code 1.
 - A split checks the volume's tables and its files' padding, but not their checksums, which it
   carries over. So a file that was damaged before is still reported by `check` afterward.
 - `create` never replaces a file, keeps hard links, and refuses symbolic links and special files.

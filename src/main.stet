@@ -60,18 +60,19 @@ fn open_to_edit(path: Path) -> io.File {
   image
 }
 
+fn report_finished(text: Str) {
+  io.write_stdout(text) catch e { fail Refusal.report_lost(e.unquoted()) }
+}
+
 fn resume_all(image: io.File) {
   var volumes = 0, has_finished_any = false
   volume.each_in(image, (number, edit found) => {
     volumes = number
     was_unfinished = found.header.phase is not :settled
-    if split.resume(edit found) is some(planned) {
-      io.write_stdout(report.of_split(number, found.start, planned, false))
-    }
-
+    planned = split.resume(edit found)
     if was_unfinished {
       has_finished_any = true
-      io.write_stdout("Finished the split of volume {number}.\n")
+      report_finished(report.of_resumed(number, found.start, planned))
     }
   })
 
@@ -87,8 +88,7 @@ fn run(command: Command) {
       image = open_to_edit(path.path())
       var target = volume.find(image, options.volume)
       planned = split.split(edit target, folders)
-      text = report.of_split(options.volume, target.start, planned, options.moves)
-      io.write_stdout(text) catch e { fail Refusal.report_lost(e.unquoted()) }
+      report_finished(report.of_split(options.volume, target.start, planned, options.moves))
     }
     :resume(path) => resume_all(open_to_edit(path.path()))
     :plan(path, paths, options) => {

@@ -39,6 +39,12 @@ pub fn of_split(number: Int, start: Size, split: Plan, lists_moves: Bool) -> Tex
   text
 }
 
+// There's no plan if only the split's last step was left.
+pub fn of_resumed(number: Int, start: Size, planned: Plan?) -> Text {
+  details = if planned is some(split) { of_split(number, start, split, false) } else { "" }
+  "{details}Finished the split of volume {number}.\n"
+}
+
 // A split that stopped before it was recorded leaves no sign, so the user goes by the count.
 pub fn of_nothing_to_finish(volumes: Int) -> Text {
   """
