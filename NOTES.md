@@ -48,4 +48,5 @@
   carries over. So a file that was damaged before is still reported by `check` afterward.
 - `create` never replaces a file, keeps hard links, and refuses symbolic links and special files.
   It doesn't store owners, permissions or times.
-- A command waits while a split of the same image is running.
+- A command waits while a split of the same image is running, and a split waits for every other
+  command. Only `cat` and `check` keep it waiting while their output is being read.

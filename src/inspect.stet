@@ -10,8 +10,8 @@ import ./refusal { Refusal }
 import ./report
 import ./volume { Volume }
 
-// Prints every path in order: a folder with a slash after it, and a file with its size.
-pub fn list(source: Volume) {
+// Returns every path in order: a folder with a slash after it, and a file with its size.
+pub fn listing(source: Volume) -> Text {
   contents = source.read_catalog()
   var lines = List<Text>()
   for index in 1..contents.entries.size {
@@ -23,7 +23,7 @@ pub fn list(source: Volume) {
   }
 
   lines.sort()
-  io.with_stdout(add => for line in lines { add(line) })
+  lines.join("")
 }
 
 pub fn print_file(source: Volume, path: Str) {

@@ -60,8 +60,14 @@ fn open_to_edit(path: Path) -> io.File {
   image
 }
 
-fn report_finished(text: Str) {
-  io.write_stdout(text) catch e { fail Refusal.report_lost(e.unquoted()) }
+// Whoever reads the text may need the image before they read on.
+fn unlock_and_print(image: io.File, text: Str) {
+  image.unlock()
+  io.write_stdout(text)
+}
+
+fn report_finished(image: io.File, text: Str) {
+  unlock_and_print(image, text) catch e { fail Refusal.report_lost(e.unquoted()) }
 }
 
 fn resume_all(image: io.File) {
@@ -72,11 +78,14 @@ fn resume_all(image: io.File) {
     planned = split.resume(edit found)
     if was_unfinished {
       has_finished_any = true
-      report_finished(report.of_resumed(number, found.start, planned))
+      report_finished(image, report.of_resumed(number, found.start, planned))
+      image.lock()  // Whatever ran meanwhile, the next volume still starts where this one ended.
     }
   })
 
-  if not has_finished_any { io.write_stdout(report.of_nothing_to_finish(volumes)) }
+  if not has_finished_any {
+    unlock_and_print(image, report.of_nothing_to_finish(volumes))
+  }
 }
 
 fn run(command: Command) {
@@ -88,7 +97,7 @@ fn run(command: Command) {
       image = open_to_edit(path.path())
       var target = volume.find(image, options.volume)
       planned = split.split(edit target, folders)
-      report_finished(report.of_split(options.volume, target.start, planned, options.moves))
+      report_finished(image, report.of_split(options.volume, target.start, planned, options.moves))
     }
     :resume(path) => resume_all(open_to_edit(path.path()))
     :plan(path, paths, options) => {
@@ -98,11 +107,11 @@ fn run(command: Command) {
       folders = plan.find_folders(whole, paths)
       padding.check(source, whole)
       planned = plan.make(source.header, whole, folders)
-      io.write_stdout(report.of_split(options.volume, source.start, planned, options.moves))
+      unlock_and_print(image, report.of_split(options.volume, source.start, planned, options.moves))
     }
     :list(path, choice) => {
       image = open_to_read(path.path())
-      inspect.list(volume.find(image, choice.volume))
+      unlock_and_print(image, inspect.listing(volume.find(image, choice.volume)))
     }
     :cat(path, file, choice) => {
       image = open_to_read(path.path())

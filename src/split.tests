@@ -4,7 +4,8 @@
 import crc
 import random
 import server/scenarios {
-  CommandResult, main_host, power_loss, read_file_bytes, run_command, start_command, write_file,
+  CommandResult, check_concurrent, main_host, power_loss, read_file_bytes, run_command,
+  start_command, write_file,
 }
 import system { FakeDisk }
 import tasks
@@ -445,6 +446,15 @@ test "the splits of two volumes in one image are both resumed" with scenarios {
     expect run_command("resume image").stdout.lines().filter(line => line.starts_with("Finished"))
       == ["Finished the split of volume 1.", "Finished the split of volume 3."]
     expect read_image() == after + after
+  })
+}
+
+test "a command that runs beside a resume comes before it or after it" with scenarios {
+  picture = "000........111"
+  scenarios.run(program.main, autostart: false, () => {
+    _ = model_of(picture).make_image(picture)
+    expect split_until_failure(20).exit_code == 1
+    check_concurrent("resume image", each("resume image", "split image /d", "check image"))
   })
 }
 
