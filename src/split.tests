@@ -285,6 +285,38 @@ test "a split agrees with the model" (seed: u64) with scenarios {
   })
 }
 
+// Reads "block 4" or "blocks 5-7", and returns those blocks of the image.
+fn blocks_named(image: [u8], words: Str) -> [u8] {
+  (first, last) = (words.trim().cut(' ').1 else "").cut('-')
+  from = first.to_int() else panic("it's a number")
+  to = (last else first).to_int() else panic("it's a number")
+  image[from * 4096..(to + 1) * 4096]
+}
+
+test "plan prints what split then does, and each move that it lists is made" (seed: u64)
+    with scenarios {
+  var rng = random.new(seed)
+  model = generate(edit rng)
+  picture = model.draw_picture(model.overhead(true, most_blocks) + model.blocks_on(true), edit rng)
+  scenarios.run(program.main, autostart: false, () => {
+    _ = model.make_image(picture)
+    before = read_image()
+    planned = run_command("plan image {model.chosen.join(" ")} {model.volume_option()} --moves")
+    expect planned.exit_code == 0 and run_command("{model.split_command()} --moves") == planned
+
+    after = read_image()
+    lines = planned.stdout.lines()
+    var moved = 0
+    for line in lines.filter(line => line.starts_with("  block")) {
+      (from, some(to)) = line.cut_text(" to ") else panic("a move has two ends")
+      expect blocks_named(after, to) == blocks_named(before, from)
+      moved += blocks_named(after, to).size / 4096
+    }
+
+    expect lines[3] == "Blocks moved: {moved}"
+  })
+}
+
 // File 0 is the client's, 1 is kept, and 2, if the picture has it, has names on both sides.
 fn model_of(picture: Str, shape: Shape = Shape {}) -> Model {
   paths: List<List<Text>> = [["/a/name-0-0"], ["/d/name-1-0"], ["/a/name-2-0", "/d/name-2-1"]]
