@@ -3,16 +3,29 @@
 ## Open questions about the spec
 - **Which half is the client's?** The spec doesn't say. It's the one after the boundary, so the
   volume that you keep still starts where it did, and the client's can be cut off the image's end.
-  The other order isn't tried, even where it would move less.
+  The other order isn't tried, even where it would move less. If the client's 40 MB lie before your
+  own 40 MB, about 20,000 blocks move where a few dozen would do.
 - **What does "fit" include?** A half has to hold its data, its headers and its tables. The kept
   half goes on using the old volume's room for tables, so the client's tables, and a second copy of
-  each file with names on both sides, have to come out of the free blocks.
+  each file with names on both sides, have to come out of the free blocks. So a volume of 50,000
+  one-block files, all the client's, is refused with 1% free. It would fit if the kept half gave up
+  the room for tables that it no longer needs.
 - **What happens to a file with names on both sides?** Each half gets its own copy. One of the two
   has to cross wherever the boundary is, so these blocks are reported apart from the misplaced ones.
 - **Should a split clean a file whose last block has stray bytes after its end?** They could be the
   other side's, so they mustn't be handed over. Today `check`, `plan` and `split` call the volume
   damaged and name the file, which `cat` still reads. No command mends it, since zeroing those bytes
   in place could cost the file its end in a power cut.
+- **Should the report outlast an interruption?** It's printed when the split is done. If the last
+  step is interrupted, or the output fails, it's gone, and with it the only record of which files
+  had names on both sides. It could be printed before the halves are separated, but then a failed
+  print would leave the split unfinished, and a report wouldn't mean that it's safe to cut the image.
+- **Should a split verify the files' contents first?** It doesn't, so a damaged file is handed over
+  without a word until someone runs `check`. Verifying would mean reading the whole volume.
+- **Should `resume` fail when there's no split to finish?** It exits with 0, so that it's always safe
+  to run. But a script can't take `split || resume` to mean that the split was made.
+- **Should `check` report more?** It stops at the first damage, which hides any in later files and
+  volumes, and it calls a volume sound while one copy of its header is damaged.
 
 ## Rules that must always hold
 1. Every path ends up on the side that I assigned it to, and only there, with the same contents.
@@ -47,6 +60,10 @@
 - A split checks the volume's tables and its files' padding, but not their checksums, which it
   carries over. So a file that was damaged before is still reported by `check` afterward.
 - `create` never replaces a file, keeps hard links, and refuses symbolic links and special files.
-  It doesn't store owners, permissions or times.
+  It doesn't store owners, permissions or times. A name's bytes that aren't UTF-8 are stored as
+  private-use characters, and the commands still take the original name.
+- Listings and reports show such bytes, control characters and direction marks as `�`, so two
+  different names can look alike there.
+- A split writes zeros over every free block, so a sparse image needs disk space for all of them.
 - A command waits while a split of the same image is running, and a split waits for every other
   command. Only `cat` and `check` keep it waiting while their output is being read.

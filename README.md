@@ -40,13 +40,16 @@ The client's volume is everything from the boundary on, and needs nothing else:
 |-|-|
 | `split IMAGE FOLDER...` | Gives the folders a volume of their own. `--moves` lists the blocks that moved |
 | `plan IMAGE FOLDER...` | Prints the same report, and changes nothing |
-| `resume IMAGE` | Finishes a split after a kill, a power cut or a disk error |
+| `resume IMAGE` | Finishes a split after a kill, a power cut or a disk error, or says that there's none to finish |
 | `create IMAGE FOLDER --free BLOCKS` | Makes an image from a real folder. `--scatter SEED` fragments it |
 | `list IMAGE`, `cat IMAGE PATH` | Print a volume's paths, or one of its files |
-| `check IMAGE` | Verifies each volume's tables, and its files' contents and padding |
+| `check IMAGE` | Verifies each volume's tables, and its files' contents and padding. It stops at the first damage |
 
 `split`, `plan`, `list` and `cat` use the image's first volume, or the one that `--volume N` names.
 The exit code is 1 for a refusal or a failure, and 2 for a wrong command line.
+
+If you'll need the report, save `plan`'s first. It can't be worked out once there are two volumes,
+so it's lost if a split is interrupted in its last step, or can't print.
 
 A split holds 1 MiB of file data in memory, besides the tables and the plan. On a fragmented 4.5 GB
 volume of 200,000 files with 0.5% free, it took about 3 seconds, and used about 110 MB.
@@ -57,7 +60,7 @@ is only tested. A proof about a result doesn't cover a run that panics, but the 
 before the first write, so a panic in planning changes nothing.
 
 **Proved of the plan**
-- It's made for the folders that you named, and no others.
+- `split` makes it for the folders that you named, and no others.
 - Each half's catalog has every path of its side, with the same size, checksum and blocks. All that
   it has besides is the root, and for the client, the folders that lead to the chosen ones. No
   file's path is on the other side.
@@ -70,13 +73,13 @@ before the first write, so a panic in planning changes nothing.
 - Files point only at their own volume's data blocks, no block is used twice, and the free map is
   exact. The list of free blocks to erase is just those that the map leaves unmarked.
 - A catalog that's accepted is a tree of legal names, in which every file has a name.
-- No bytes can make the readers of headers and catalogs index out of range or overflow. Only
-  `stet release` proves this one.
+- No bytes can make the readers of headers and catalogs index out of range or overflow.
 
 **Proved of the writes**
 - `split` writes nothing until it has found the folders, checked the padding and made its whole plan.
 - Splitting a volume or resuming its split writes only inside that volume, and doesn't create,
-  resize, remove or rename any file.
+  resize, remove or rename any file. But `resume` visits each of the image's volumes, and writes
+  its header again even if it has no split to finish.
 
 **Checked on every split and resume, before any block moves,** by checks that are themselves proved
 - The planned moves bring each block of each file to the place that its new catalog gives, and that
@@ -88,7 +91,9 @@ before the first write, so a panic in planning changes nothing.
   other's names or data, and the report is right. Whole splits of generated volumes are compared
   with a model of the spec. They have slots of several sizes, tables in either slot, leftovers in
   their free blocks and spare slot, and neighbors.
-- That a folder which exists is found, and that a header reads back as it was written.
+- That `plan` and `resume` make the same plan as `split`.
+- That the volume you name is the one that's used, that a folder which exists is found, and that a
+  header reads back as it was written.
 - That stray bytes after a file's end are noticed. Listing the last blocks and testing one for zeros
   are proved, but reading them isn't.
 - That the exchange succeeds whenever the halves fit, with every arrangement of seven blocks, and
@@ -96,6 +101,6 @@ before the first write, so a panic in planning changes nothing.
 - That a split's memory doesn't grow with its data: one that moves 32 MiB stays within 3 MiB. The
   tables and the plan do grow with the volume.
 - That a split can be finished after a kill, a power cut or a disk error at any write or sync, even
-  if that happens again during `resume`. This uses a few small volumes of different shapes on a
-  simulated disk, and one real kill.
-- That commands which run at once take turns.
+  if that happens again during `resume`, by doing what `resume` says. This uses a few small volumes
+  of different shapes on a simulated disk, and one real kill.
+- That commands which run at once take turns, and that an unread listing or report holds up none.
