@@ -219,7 +219,7 @@ test "a volume is split without touching its neighbors, and a half can be split 
     expect run_command("split image /clients/zeta --volume 3").exit_code == 0
     expect run_command("list image --volume 4").stdout
       == "/clients/\n/clients/zeta/\n/clients/zeta/empty\t0\n"
-    expect run_command("check image").stdout.lines().size == 5
+    expect run_command("check image").stdout.count(" is sound: ") == 5
   })
 }
 
@@ -245,7 +245,7 @@ test "a lost report isn't mistaken for a failed split" with scenarios {
     process.close_output()
     expect process.wait_for_exit(1m) == 1
     expect process.stderr().starts_with("volsplit: the split is done, but")
-    expect run_command("check image").stdout.lines().size == 2
+    expect run_command("check image").stdout.count(" is sound: ") == 2
   })
 }
 

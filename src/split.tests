@@ -220,7 +220,8 @@ fn check_free_map(half: [u8], data_start: Int) {
 // Checks one half, cut out as an image of its own.
 fn Model.check_half(self, half: [u8], client: Bool) {
   write_file("half", half)
-  expect run_command("check half").stdout.contains(" in {@blocks_on(client)} block")
+  checked = run_command("check half")
+  expect checked.exit_code == 0 and checked.stdout.contains(" in {@blocks_on(client)} block")
   expect not half.contains("<deleted>")
   check_free_map(half, @overhead(client, half.size / 4096))
 
@@ -449,7 +450,7 @@ test "a lost report isn't mistaken for a failed resume" with scenarios {
     _ = model_of(gridlock).make_image(gridlock)
     _ = split_until_failure(20)
     expect run_with_output_closed("resume image").starts_with("volsplit: the split is done, but")
-    expect run_command("check image").stdout.lines().size == 2
+    expect run_command("check image").stdout.count(" is sound: ") == 2
   })
 }
 
@@ -460,7 +461,7 @@ test "a command that can't print says whether it finished a split" with scenario
     before = run_command("check image")
     message = run_with_output_closed(each("resume image", "split image /a", "plan image /a"))
     after = run_command("check image")
-    expect after == before or after.stdout.lines().size == 2
+    expect after == before or after.stdout.count(" is sound: ") == 2
     expect message.contains("the split is done") == (after != before)
   })
 }

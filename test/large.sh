@@ -17,7 +17,7 @@ rm full.img
 cp disk.img killed.img
 
 "$PROGRAM" split disk.img /client > report
-test "$("$PROGRAM" check disk.img | grep -c ', 0 free$')" = 2
+test "$("$PROGRAM" check disk.img | grep -c ' is sound: .*, 0 free$')" = 2
 "$PROGRAM" cat disk.img /office/large | cmp - tree/office/large
 "$PROGRAM" cat disk.img /client/large --volume 2 | cmp - tree/client/large
 "$PROGRAM" cat disk.img /client/linked --volume 2 | cmp - tree/client/linked

@@ -13,7 +13,7 @@ cp whole.img disk.img
 "$PROGRAM" list disk.img | while read -r path; do
   if [ "$path" = /client/ ]; then timeout 60 "$PROGRAM" split disk.img "$path" > report; fi
 done
-test "$("$PROGRAM" check disk.img | wc -l)" = 2
+test "$("$PROGRAM" check disk.img | grep -c ' is sound: ')" = 2
 
 # Once the command has begun to print, another has to get the image all to itself.
 frees_image_to_print() {
