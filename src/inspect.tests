@@ -1,5 +1,9 @@
 // Runs the real `check` on damaged images.
-import server/scenarios { CommandResult, read_file_bytes, run_command, write_file }
+import random
+import server/scenarios { CommandResult, main_host, read_file_bytes, run_command, write_file }
+import ./catalog { Kind }
+import ./header { Header, Phase, Progress }
+import ./tables
 import ./main as program
 
 fn read_image() -> List<u8> { read_file_bytes("image") else panic("there's no image") }
@@ -90,5 +94,169 @@ test "a file that's no image is a damaged volume" with scenarios {
       == damaged(["volume 1 is damaged: it has no valid header"])
     expect run_command("list letter.txt")
       == stopped([], "the volume is damaged: it has no valid header")
+  })
+}
+
+// ## Generated images
+// The model knows what's damaged because it does the damage, so it never reads an image.
+
+// Each path, and how it's shown. That order is neither the catalog's nor that of the raw names.
+const names: List<(Text, Text)> = [
+  ("a/d/deep", "/a/d/deep"),
+  ("a/x", "/a/x"),
+  ("a-b", "/a-b"),
+  ("b", "/b"),
+  ("b c", "/b c"),
+  ("b\n", "/b\u{fffd}"),
+  ("b\t", "/b\u{fffd}"),
+  ("bé", "/bé"),
+  ("z", "/z"),
+]
+
+data ModelFile {
+  names: List<(Text, Text)>,
+  size: Size,
+  wrong_byte: Size?,  // where its contents are changed
+  stray_byte: Size?,  // where its padding is
+}
+
+// The last two have the right checksum.
+table TableFlaw | reason: Str {
+  flipped_bit   | "its tables don't match their checksum"
+  wrong_map     | "its free map doesn't match its files"
+  extra_byte    | "there are extra bytes after its catalog"
+}
+
+data ModelVolume { files: List<ModelFile>, free: Size, flaw: TableFlaw? }
+
+fn draw_volume(edit rng: random.Rng) -> ModelVolume {
+  var unused = copy names, files = List<ModelFile>()
+  rng.shuffle(edit unused)
+  odds = [0.0, 0.2, 0.7][rng.below(3)]
+  while unused.size >= 3 and rng.chance(0.85) {
+    size = [0, 1, 100, 4095, 4096, 4097, 9000][rng.below(7)]
+    end = size.round_up(4096)
+    files.push(ModelFile {
+      names: unused.split_off(unused.size - [1, 1, 2, 3][rng.below(4)]),
+      size,
+      wrong_byte: if size > 0 and rng.chance(odds) { rng.below(size) } else { none },
+      stray_byte: if size < end and rng.chance(odds) { rng.between(size, end - 1) } else { none },
+    })
+  }
+
+  flaw = if rng.chance(0.2) { some(TableFlaw.all[rng.below(3)]) } else { none }
+  ModelVolume { files, free: rng.below(3), flaw }
+}
+
+fn ModelVolume.used(self) -> Size { @files.sum(file => file.size.ceil_div(4096)) }
+
+fn ModelVolume.blocks(self) -> Size { 4 + @used() + @free }
+
+// The blocks are handed out in any order. The free ones and the spare slot hold leftovers.
+fn ModelVolume.bytes(self, edit rng: random.Rng, phase: Phase = :settled) -> List<u8> {
+  var bytes = List.filled(@blocks() * 4096, u8('?'))
+  var unused = List.filled_by(@blocks() - 4, i => u32(4 + i))
+  rng.shuffle(edit unused)
+  var files = List<File>(), paths: List<(Text, Kind)> = [("a", :folder), ("a/d", :folder)]
+  for id, file in @files {
+    var stored = List.filled_by(file.size, at => u8(1 + (id + at) % 251))
+    checksum = crc.crc32c(0, stored)
+    stored.grow_to(file.size.round_up(4096), 0)
+    if file.wrong_byte is some(at) { stored[at] ^= 1 }
+    if file.stray_byte is some(at) { stored[at] ^= 1 }
+
+    blocks = unused.split_off(unused.size - stored.size / 4096)
+    for i, block in blocks {
+      bytes[block * 4096..][..4096].copy_from(stored[i * 4096..][..4096])
+    }
+
+    files.push(File { size: file.size, checksum, blocks })
+    for (path, _) in file.names { paths.push((path, :file(u32(id)))) }
+  }
+
+  var made = tables.encode(catalog.of_paths(files, paths), @blocks(), 1, rng.below(2))
+  if @flaw == :wrong_map { made.bytes[0] ^= 1 }
+  if @flaw == :extra_byte { made.bytes.push(0) }
+  tables_checksum = crc.crc32c(0, made.bytes)
+  head = Header { ..made.header, tables_bytes: made.bytes.size, tables_checksum, phase }
+  if @flaw == :flipped_bit { made.bytes[rng.below(head.tables_bytes)] ^= 1 }
+
+  made.bytes.grow_to(4096, 0)
+  bytes[(2 + head.slot) * 4096..][..4096].copy_from(made.bytes)
+  bytes[..8192].copy_from(head.encode() + head.encode())
+  bytes
+}
+
+fn lines_for(label: Str, files: [ModelFile]) -> List<Text> {
+  files.flat_map(file => file.names).map(name => "  {label}: {name.1}").sorted()
+}
+
+fn ModelVolume.lines(self, number: Int, start: Size) -> List<Text> {
+  if @flaw is some(flaw) { return ["volume {number} is damaged: {flaw.reason}"] }
+  details = lines_for("contents", @files.filter(file => file.wrong_byte is not none))
+    + lines_for("padding", @files.filter(file => file.stray_byte is not none))
+  verdict = if details.is_empty() { "sound" } else { "damaged" }
+  sizes = "{@files.size.with_noun("file", "files")} in {@used().with_noun("block", "blocks")}"
+  summary = "blocks {start}-{start + @blocks() - 1}, {sizes}, {@free} free"
+  ["volume {number} is {verdict}: {summary}"] + details
+}
+
+// What follows the image's whole volumes.
+type Ending = nothing | no_header | cut_short | exchanging | wiping
+
+// Writes an image of a few volumes, and returns what `check` should say of it.
+fn draw_image(ending: Ending, edit rng: random.Rng) -> CommandResult {
+  var image = List<u8>(), lines = List<Text>()
+  count = rng.between(if ending is :nothing { 1 } else { 0 }, 3)
+  for number in 1..=count {
+    model = draw_volume(edit rng)
+    lines.append(model.lines(number, image.size / 4096))
+    image.append(model.bytes(edit rng))
+  }
+
+  last = draw_volume(edit rng)
+  unreached = draw_volume(edit rng).bytes(edit rng)
+  expected = match ending {
+    :nothing => {
+      if lines.any(line => line.contains(" is damaged: ")) {
+        damaged(lines)
+      } else {
+        printed(lines)
+      }
+    }
+    :no_header => {
+      var bytes = last.bytes(edit rng)
+      for block in 0..2 { bytes[block * 4096 + rng.below(48)] ^= 1 }
+      image.extend((bytes + unreached).first_items([1, 4096, 1 << 20][rng.below(3)]))
+      damaged(lines + ["volume {count + 1} is damaged: it has no valid header"])
+    }
+    :cut_short => {
+      bytes = last.bytes(edit rng)
+      image.extend(bytes[..rng.between(8192, bytes.size - 1)])
+      damaged(lines + ["volume {count + 1} is damaged: the image ends before it does"])
+    }
+    :exchanging | :wiping => {
+      progress = Progress { rounds_done: 0, plan_checksum: 0 }
+      phase: Phase = if ending is :wiping { :wiping } else { :exchanging(progress) }
+      image.append(last.bytes(edit rng, phase) + unreached)
+      stopped(lines, "a split was interrupted: finish it with `volsplit resume`")
+    }
+  }
+
+  write_file("image", image)
+  expected
+}
+
+fn changes_tried() -> Int { main_host().edit_disk((edit disk) => disk.changes_tried) }
+
+test "check reports just the damage that was done, and changes nothing" (seed: u64) with scenarios {
+  var rng = random.new(seed)
+  scenarios.run(program.main, autostart: false, () => {
+    for ending in Ending.all {
+      expected = draw_image(ending, edit rng)
+      before = (read_image(), changes_tried())
+      expect run_command("check image") == expected
+      expect (read_image(), changes_tried()) == before
+    }
   })
 }
