@@ -24,8 +24,7 @@
   without a word until someone runs `check`. Verifying would mean reading the whole volume.
 - **Should `resume` fail when there's no split to finish?** It exits with 0, so that it's always safe
   to run. But a script can't take `split || resume` to mean that the split was made.
-- **Should `check` report more?** It stops at the first damage, which hides any in later files and
-  volumes, and it calls a volume sound while one copy of its header is damaged.
+- **Should `check` report more?** It calls a volume sound while one copy of its header is damaged.
 
 ## Rules that must always hold
 1. Every path ends up on the side that I assigned it to, and only there, with the same contents.
@@ -38,6 +37,9 @@
    nothing, and can be finished.
 6. The client gets none of my files' names or contents, even in free blocks, and I keep none of
    theirs.
+7. Damage to one file, or to one volume's tables, never hides damage elsewhere from `check`, and it
+   names no undamaged file.
+8. `check` changes nothing.
 
 ## Other rules
 - Of several equally good boundaries, the lowest is chosen.
@@ -59,6 +61,9 @@
   with exit code 1.
 - A split checks the volume's tables and its files' padding, but not their checksums, which it
   carries over. So a file that was damaged before is still reported by `check` afterward.
+- If an unfinished split or a disk error stops `check`, standard error has that message alone, even
+  if an earlier volume was damaged. The volume where it stopped gets no line.
+- To `check`, any bytes after the last volume are one more volume, with no valid header.
 - `create` never replaces a file, keeps hard links, and refuses symbolic links and special files.
   It doesn't store owners, permissions or times. A name's bytes that aren't UTF-8 are stored as
   private-use characters, and the commands still take the original name.

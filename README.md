@@ -43,7 +43,7 @@ The client's volume is everything from the boundary on, and needs nothing else:
 | `resume IMAGE` | Finishes a split after a kill, a power cut or a disk error, or says that there's none to finish |
 | `create IMAGE FOLDER --free BLOCKS` | Makes an image from a real folder. `--scatter SEED` fragments it |
 | `list IMAGE`, `cat IMAGE PATH` | Print a volume's paths, or one of its files |
-| `check IMAGE` | Verifies each volume's tables, and its files' contents and padding. It stops at the first damage |
+| `check IMAGE` | Verifies each volume's tables, and its files' contents and padding, and lists all the damage |
 
 `split`, `plan`, `list` and `cat` use the image's first volume, or the one that `--volume N` names.
 The exit code is 1 for a refusal or a failure, and 2 for a wrong command line.
@@ -53,6 +53,24 @@ so it's lost if a split is interrupted in its last step, or can't print.
 
 A split holds 1 MiB of file data in memory, besides the tables and the plan. On a fragmented 4.5 GB
 volume of 200,000 files with 0.5% free, it took about 3 seconds, and used about 110 MB.
+
+## What `check` says
+Each volume gets a line that calls it sound or damaged. After any damage, `check` says `the image is
+damaged` on standard error, and exits with 1.
+
+    volume 1 is damaged: its tables don't match their checksum
+    volume 2 is damaged: blocks 8-13, 2 files in 2 blocks, 0 free
+      contents: /acme/orders
+      contents: /acme/plans
+      padding: /acme/plans
+
+- `contents:` is a file that doesn't match its checksum, and `padding:` one with stray bytes after
+  its end. Each of a file's names gets a line, shown and ordered as `list` does it.
+- If a volume's tables can't be accepted, its line gives the reason, and its files go unchecked.
+- `it has no valid header` and `the image ends before it does` are the last line, since no later
+  volume can be found.
+- An unfinished split or a disk error stops `check` with its own message, after the earlier volumes'
+  lines.
 
 ## How far to trust it
 The proofs cover the tables and the plan, and where a split may write. What the disk holds afterward

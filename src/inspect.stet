@@ -35,19 +35,42 @@ pub fn print_file(source: Volume, path: Str) {
   }
 }
 
-// Checks the tables and every file's contents and padding, and prints a line about the volume.
-pub fn check(number: Int, source: Volume) {
-  source.refuse_if_unfinished()
-  contents = source.read_catalog()
-  for index, file in contents.files {
-    if read_file(source, file, _ => {}) { continue }
-    fail Refusal.wrong_contents(contents.path_of_file(u32(index)))
+// Prints what it finds of each volume, and then fails if any of them is damaged.
+pub fn check(image: io.File) {
+  var checked = 0, is_sound = true
+  volume.each_in(image, (number, edit found) => {
+    if not check_volume(number, found) { is_sound = false }
+    checked = number
+  }) catch Damage(damage) {
+    // This volume's end is unknown, or lies beyond the image's, so no other can be found.
+    print_verdict(checked + 1, false, damage.message)
+    is_sound = false
   }
 
-  padding.check(source, contents)
-  Console.print(
-    "volume {number} is sound: {report.of_volume(source.start, source.header, contents)}"
-  )
+  if not is_sound { fail Refusal.damaged_image }
+}
+
+// Returns whether the volume is sound. Nothing is printed until all of it has been read.
+fn check_volume(number: Int, source: Volume) -> Bool {
+  source.refuse_if_unfinished()
+  contents = source.read_catalog() catch Damage(damage) {
+    if damage is :truncated { fail damage }  // The image has shrunk, so nothing follows.
+    print_verdict(number, false, damage.message)
+    return false
+  }
+
+  wrong = contents.files.map(file => not read_file(source, file, _ => {}))
+  var stray = List.filled(contents.files.size, false)
+  padding.each_stray(source, contents, file => { stray[file] = true })
+  details =
+    report.of_files("contents", contents, wrong) + report.of_files("padding", contents, stray)
+  print_verdict(number, details.is_empty(), report.of_volume(source.start, source.header, contents))
+  for line in details { Console.print("  {line}") }
+  details.is_empty()
+}
+
+fn print_verdict(number: Int, is_sound: Bool, summary: Str) {
+  Console.print("volume {number} is {if is_sound { "sound" } else { "damaged" }}: {summary}")
 }
 
 // Passes on the file's contents in pieces, and returns whether they match its checksum.

@@ -97,6 +97,25 @@ test "a file that's no image is a damaged volume" with scenarios {
   })
 }
 
+test "a disk error stops it after the earlier volumes' lines, and isn't called damage"
+    with scenarios {
+  with_handover(() => {
+    flip([6, 12, 13])
+    whole = run_command("check image")
+    var printed_counts = List<Size>()
+    for calls in 0..30 {
+      main_host().edit_disk((edit disk) => { disk.failing_calls = [calls] })
+      result = run_command("check image")
+      if result == whole { continue }
+      expect result.exit_code == 1 and result.stderr.starts_with("volsplit: image: ")
+      expect whole.stdout.starts_with(result.stdout)
+      printed_counts.push_unique(result.stdout.lines().size)
+    }
+
+    expect printed_counts == [0, 2]
+  })
+}
+
 // ## Generated images
 // The model knows what's damaged because it does the damage, so it never reads an image.
 

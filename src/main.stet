@@ -117,10 +117,7 @@ fn run(command: Command) {
       image = open_to_read(path.path())
       inspect.print_file(volume.find(image, choice.volume), file)
     }
-    :check(path) => {
-      image = open_to_read(path.path())
-      volume.each_in(image, (number, edit found) => inspect.check(number, found))
-    }
+    :check(path) => inspect.check(open_to_read(path.path()))
   }
 }
 

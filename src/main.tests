@@ -24,6 +24,10 @@ fn refused(message: Str) -> CommandResult {
   CommandResult { exit_code: 1, stderr: "volsplit: {message}\n" }
 }
 
+fn damaged(stdout: Str) -> CommandResult {
+  CommandResult { ..refused("the image is damaged"), stdout }
+}
+
 fn image_bytes() -> List<u8> { read_file_bytes("image") else panic("there's no image") }
 
 const whole_listing = """
@@ -106,7 +110,12 @@ test "damaged contents are noticed" with scenarios {
   with_tool(() => {
     _ = run_command("create image tree --free 5")
     write_file("image", image_bytes().replace("a logo", "a lego"))
-    expect run_command("check image") == refused("the contents of /logo don't match their checksum")
+    expect run_command("check image") == damaged("""
+      volume 1 is damaged: blocks 0-15, 4 files in 7 blocks, 5 free
+        contents: /clients/acme/logo
+        contents: /logo
+
+      """)
     expect run_command("cat image /logo").exit_code == 1
   })
 }
@@ -124,7 +133,13 @@ test "bytes after a file's end are damage, which a split doesn't hand over" with
     var image = image_bytes()
     image[at..at + 11].copy_from("OUR PAYROLL")
     write_file("image", image)
-    for command in ["check image", "plan image /clients/acme", "split image /clients/acme"] {
+    other_name = if path == "/logo" { "  padding: /clients/acme/logo\n" } else { "" }
+    expect run_command("check image") == damaged("""
+      volume 1 is damaged: blocks 0-15, 4 files in 7 blocks, 5 free
+      {other_name}  padding: {path}
+
+      """)
+    for command in ["plan image /clients/acme", "split image /clients/acme"] {
       expect run_command(command)
         == refused("the volume is damaged: the last block of {path} isn't padded with zeros")
     }
@@ -139,7 +154,13 @@ test "a file that was damaged before a split is still reported after it" with sc
     _ = run_command("create image tree --free 5")
     write_file("image", image_bytes().replace("a logo", "a lego"))
     expect run_command("split image /clients/acme").exit_code == 0
-    expect run_command("check image") == refused("the contents of /logo don't match their checksum")
+    expect run_command("check image") == damaged("""
+      volume 1 is damaged: blocks 0-7, 3 files in 4 blocks, 0 free
+        contents: /logo
+      volume 2 is damaged: blocks 8-15, 2 files in 4 blocks, 0 free
+        contents: /clients/acme/logo
+
+      """)
     expect run_command("cat image /clients/acme/logo --volume 2").exit_code == 1
   })
 }

@@ -1,6 +1,8 @@
 // Checks the bytes between a file's end and the end of its last block. No checksum covers them, but
 // a split hands over whole blocks, so they'd carry whatever had been left there to the other side.
+import io
 import ./catalog { Catalog }
+import ./damage { Damage }
 import ./layout { block_size }
 import ./refusal { Refusal }
 import ./volume { Volume }
@@ -10,13 +12,20 @@ type Tail { block: u32, used_bytes: Size, file: u32 }
 
 // Zeroing the padding in place isn't an option, as a torn write could take the file's end with it.
 pub fn check(source: Volume, contents: Catalog) {
+  each_stray(source, contents, file => fail Refusal.wrong_padding(contents.path_of_file(file)))
+}
+
+// Passes on the index of each file that has stray bytes after its end.
+pub fn each_stray<E>(
+  source: Volume,
+  contents: Catalog,
+  visit: fn(u32) fails E | io.Error | Damage,
+) {
   tails = find_tails(contents)
   source.read_blocks(tails.map(tail => tail.block), (first, bytes) => {
     for i in 0..bytes.size / block_size {
       tail = tails[first + i]
-      if not is_padded(bytes[i * block_size..][..block_size], tail.used_bytes) {
-        fail Refusal.wrong_padding(contents.path_of_file(tail.file))
-      }
+      if not is_padded(bytes[i * block_size..][..block_size], tail.used_bytes) { visit(tail.file) }
     }
   })
 }

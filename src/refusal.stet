@@ -9,6 +9,7 @@ pub type Refusal =
   | no_such_folder(path: Text)
   | wrong_contents(path: Text)
   | wrong_padding(path: Text)
+  | damaged_image
   | no_room(missing_blocks: Int)
   | unfinished
   | cut_short(cause: Text)
@@ -25,6 +26,7 @@ pub fn Refusal.message(self) -> Text {
     :wrong_padding(path) => {
       "the volume is damaged: the last block of {path} isn't padded with zeros"
     }
+    :damaged_image => "the image is damaged"
     :unfinished => "a split was interrupted: finish it with `volsplit resume`"
     :cut_short(cause) => "{cause}. Once that's mended, run `volsplit resume`"
     :report_lost(cause) => "the split is done, but its report wasn't printed: {cause}"

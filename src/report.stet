@@ -12,6 +12,19 @@ pub fn of_volume(start: Size, head: Header, contents: Catalog) -> Text {
   "{block_range(start, head.blocks)}, {files} in {used.with_noun("block", "blocks")}, {free} free"
 }
 
+// Returns a line for every name of each file that's flagged, shown and ordered as in a listing.
+pub fn of_files(label: Str, contents: Catalog, is_flagged: [Bool]) -> List<Text> {
+  var lines = List<Text>()
+  for index, entry in contents.entries {
+    if entry.kind is :file(file) and is_flagged[file] {
+      lines.push("{label}: {printf.replace_control_chars(contents.path(index))}")
+    }
+  }
+
+  lines.sort()
+  lines
+}
+
 // number and start are those of the volume that's split.
 pub fn of_split(number: Int, start: Size, split: Plan, lists_moves: Bool) -> Text {
   at = start + split.boundary.at
