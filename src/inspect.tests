@@ -87,6 +87,22 @@ test "nor does damage to the owner's tables" with scenarios {
   })
 }
 
+test "one bad copy of a header is damage, until resume mends it" with scenarios {
+  with_handover(() => {
+    sound = run_command("check image")
+    block = each(8, 9)
+    flip([block])
+    expect run_command("check image") == damaged([
+      "volume 1 is sound: blocks 0-7, 2 files in 2 blocks, 2 free",
+      "volume 2 is damaged: blocks 8-13, 2 files in 2 blocks, 0 free",
+      "  header: block {block}, which `volsplit resume` mends",
+    ])
+
+    expect run_command("resume image").exit_code == 0
+    expect run_command("check image") == sound
+  })
+}
+
 test "a file that's no image is a damaged volume" with scenarios {
   scenarios.run(program.main, autostart: false, () => {
     write_file("letter.txt", each("This is no image.\n", ""))
