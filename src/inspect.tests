@@ -162,7 +162,11 @@ table TableFlaw | reason: Str {
   extra_byte    | "there are extra bytes after its catalog"
 }
 
-data ModelVolume { files: List<ModelFile>, free: Size, flaw: TableFlaw? }
+// A bad copy has a bit flipped, or else the right checksum and slots that can't fit. An old second
+// copy is valid, but is from before a split, so it's larger and has other tables.
+type Headers = same | flipped(Size) | impossible(Size) | second_is_old
+
+data ModelVolume { files: List<ModelFile>, free: Size, flaw: TableFlaw?, headers: Headers }
 
 fn draw_volume(edit rng: random.Rng) -> ModelVolume {
   var unused = copy names, files = List<ModelFile>()
@@ -180,7 +184,14 @@ fn draw_volume(edit rng: random.Rng) -> ModelVolume {
   }
 
   flaw = if rng.chance(0.2) { some(TableFlaw.all[rng.below(3)]) } else { none }
-  ModelVolume { files, free: rng.below(3), flaw }
+  headers: Headers = match rng.below(6) {
+    0 => :flipped(rng.below(2))
+    1 => :impossible(rng.below(2))
+    2 => :second_is_old
+    else => :same
+  }
+
+  ModelVolume { files, free: rng.below(3), flaw, headers }
 }
 
 fn ModelVolume.used(self) -> Size { @files.sum(file => file.size.ceil_div(4096)) }
@@ -219,6 +230,18 @@ fn ModelVolume.bytes(self, edit rng: random.Rng, phase: Phase = :settled) -> Lis
   made.bytes.grow_to(4096, 0)
   bytes[(2 + head.slot) * 4096..][..4096].copy_from(made.bytes)
   bytes[..8192].copy_from(head.encode() + head.encode())
+  match @headers {
+    :same => {}
+    :flipped(block) => bytes[block * 4096 + rng.below(48)] ^= 1
+    :impossible(block) => {
+      bytes[block * 4096..][..4096].copy_from(Header { ..head, slot_blocks: 1000 }.encode())
+    }
+    :second_is_old => {
+      earlier = Header { ..head, blocks: 1000, slot: head.spare_slot(), phase: :wiping }
+      bytes[4096..8192].copy_from(earlier.encode())
+    }
+  }
+
   bytes
 }
 
@@ -227,8 +250,16 @@ fn lines_for(label: Str, files: [ModelFile]) -> List<Text> {
 }
 
 fn ModelVolume.lines(self, number: Int, start: Size) -> List<Text> {
-  if @flaw is some(flaw) { return ["volume {number} is damaged: {flaw.reason}"] }
-  details = lines_for("contents", @files.filter(file => file.wrong_byte is not none))
+  var details = List<Text>()
+  if @headers is :flipped(block) | :impossible(block) {
+    details.push("  header: block {start + block}, which `volsplit resume` mends")
+  }
+
+  if @flaw is some(flaw) {
+    return ["volume {number} is damaged: {flaw.reason}"] + details
+  }
+
+  details += lines_for("contents", @files.filter(file => file.wrong_byte is not none))
     + lines_for("padding", @files.filter(file => file.stray_byte is not none))
   verdict = if details.is_empty() { "sound" } else { "damaged" }
   sizes = "{@files.size.with_noun("file", "files")} in {@used().with_noun("block", "blocks")}"
@@ -260,7 +291,7 @@ fn draw_image(ending: Ending, edit rng: random.Rng) -> CommandResult {
       }
     }
     :no_header => {
-      var bytes = last.bytes(edit rng)
+      var bytes = ModelVolume { ..last, headers: :same }.bytes(edit rng)
       for block in 0..2 { bytes[block * 4096 + rng.below(48)] ^= 1 }
       image.extend((bytes + unreached).first_items([1, 4096, 1 << 20][rng.below(3)]))
       damaged(lines + ["volume {count + 1} is damaged: it has no valid header"])
@@ -292,6 +323,20 @@ test "check reports just the damage that was done, and changes nothing" (seed: u
       before = (read_image(), changes_tried())
       expect run_command("check image") == expected
       expect (read_image(), changes_tried()) == before
+    }
+  })
+}
+
+test "resume mends each header that check says it will, whatever else is damaged" (seed: u64)
+    with scenarios {
+  var rng = random.new(seed)
+  scenarios.run(program.main, autostart: false, () => {
+    for ending in [Ending.nothing, :no_header, :cut_short] {
+      before = draw_image(ending, edit rng).stdout
+      _ = run_command("resume image")
+      after = run_command("check image").stdout
+      expect after.lines().filter(line => line.starts_with("  ")) == before.lines()
+        .filter(line => line.starts_with("  ") and not line.starts_with("  header:"))
     }
   })
 }
