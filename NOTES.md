@@ -24,7 +24,6 @@
   without a word until someone runs `check`. Verifying would mean reading the whole volume.
 - **Should `resume` fail when there's no split to finish?** It exits with 0, so that it's always safe
   to run. But a script can't take `split || resume` to mean that the split was made.
-- **Should `check` report more?** It calls a volume sound while one copy of its header is damaged.
 
 ## Rules that must always hold
 1. Every path ends up on the side that I assigned it to, and only there, with the same contents.
@@ -37,9 +36,10 @@
    nothing, and can be finished.
 6. The client gets none of my files' names or contents, even in free blocks, and I keep none of
    theirs.
-7. Damage to one file, or to one volume's tables, never hides damage elsewhere from `check`, and it
+7. `check` calls a volume sound only if both headers, its tables and all its files are.
+8. Damage to one file, or to one volume's tables, never hides damage elsewhere from `check`, and it
    names no undamaged file.
-8. `check` changes nothing.
+9. `check` changes nothing.
 
 ## Other rules
 - Of several equally good boundaries, the lowest is chosen.

@@ -43,7 +43,7 @@ The client's volume is everything from the boundary on, and needs nothing else:
 | `resume IMAGE` | Finishes a split after a kill, a power cut or a disk error, or says that there's none to finish |
 | `create IMAGE FOLDER --free BLOCKS` | Makes an image from a real folder. `--scatter SEED` fragments it |
 | `list IMAGE`, `cat IMAGE PATH` | Print a volume's paths, or one of its files |
-| `check IMAGE` | Verifies each volume's tables, and its files' contents and padding, and lists all the damage |
+| `check IMAGE` | Verifies each volume's headers, tables, file contents and padding, and lists all the damage |
 
 `split`, `plan`, `list` and `cat` use the image's first volume, or the one that `--volume N` names.
 The exit code is 1 for a refusal or a failure, and 2 for a wrong command line.
@@ -60,10 +60,13 @@ damaged` on standard error, and exits with 1.
 
     volume 1 is damaged: its tables don't match their checksum
     volume 2 is damaged: blocks 8-13, 2 files in 2 blocks, 0 free
+      header: block 8, which `volsplit resume` mends
       contents: /acme/orders
       contents: /acme/plans
       padding: /acme/plans
 
+- `header:` is a copy of the header that a reader wouldn't accept. One that's valid but out of date
+  isn't damage.
 - `contents:` is a file that doesn't match its checksum, and `padding:` one with stray bytes after
   its end. Each of a file's names gets a line, shown and ordered as `list` does it.
 - If a volume's tables can't be accepted, its line gives the reason, and its files go unchecked.

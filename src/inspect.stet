@@ -39,38 +39,50 @@ pub fn print_file(source: Volume, path: Str) {
 pub fn check(image: io.File) {
   var checked = 0, is_sound = true
   volume.each_in(image, (number, edit found) => {
-    if not check_volume(number, found) { is_sound = false }
+    findings = examine(found)
+    findings.print(number)
+    is_sound = is_sound and findings.is_sound
     checked = number
   }) catch Damage(damage) {
     // This volume's end is unknown, or lies beyond the image's, so no other can be found.
-    print_verdict(checked + 1, false, damage.message)
+    Findings { is_sound: false, summary: damage.message, details: [] }.print(checked + 1)
     is_sound = false
   }
 
   if not is_sound { fail Refusal.damaged_image }
 }
 
-// Returns whether the volume is sound. Nothing is printed until all of it has been read.
-fn check_volume(number: Int, source: Volume) -> Bool {
+// What `check` says of one volume.
+type Findings { is_sound: Bool, summary: Text, details: List<Text> }
+
+fn Findings.print(self, number: Int) {
+  Console.print("volume {number} is {if @is_sound { "sound" } else { "damaged" }}: {@summary}")
+  for line in @details { Console.print("  {line}") }
+}
+
+fn examine(source: Volume) -> Findings {
   source.refuse_if_unfinished()
+  var details = List<Text>()
+  for copy_at in 0..layout.header_blocks {
+    if not source.has_header_at(copy_at) {
+      details.push("header: block {source.start + copy_at}, which `volsplit resume` mends")
+    }
+  }
+
   contents = source.read_catalog() catch Damage(damage) {
     if damage is :truncated { fail damage }  // The image has shrunk, so nothing follows.
-    print_verdict(number, false, damage.message)
-    return false
+    return Findings { is_sound: false, summary: damage.message, details }
   }
 
   wrong = contents.files.map(file => not read_file(source, file, _ => {}))
+  details.append(report.of_files("contents", contents, wrong))
+
   var stray = List.filled(contents.files.size, false)
   padding.each_stray(source, contents, file => { stray[file] = true })
-  details =
-    report.of_files("contents", contents, wrong) + report.of_files("padding", contents, stray)
-  print_verdict(number, details.is_empty(), report.of_volume(source.start, source.header, contents))
-  for line in details { Console.print("  {line}") }
-  details.is_empty()
-}
+  details.append(report.of_files("padding", contents, stray))
 
-fn print_verdict(number: Int, is_sound: Bool, summary: Str) {
-  Console.print("volume {number} is {if is_sound { "sound" } else { "damaged" }}: {summary}")
+  summary = report.of_volume(source.start, source.header, contents)
+  Findings { is_sound: details.is_empty(), summary, details }
 }
 
 // Passes on the file's contents in pieces, and returns whether they match its checksum.

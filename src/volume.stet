@@ -124,6 +124,13 @@ pub fn Volume.erase(self, blocks: [u32]) {
   }
 }
 
+// Whether a reader would accept this copy of the header, which may still be out of date.
+pub fn Volume.has_header_at(self, copy_at: Size) -> Bool {
+  var block = [u8(0); block_size]
+  @read_run(copy_at, edit block)
+  header.decode(block) is not none
+}
+
 pub fn Volume.read_catalog(self) -> Catalog {
   claim if succeeds {
     catalog.is_well_formed(result) and catalog.uses_no_block_twice(result.files)
@@ -172,8 +179,6 @@ pub fn Volume.mend_header(edit self) {
   claim @start == old @start and @header == old @header
 
   // `commit` starts with the first copy, which mustn't be put at risk while it's the only one.
-  var second = [u8(0); block_size]
-  @read_run(1, edit second)
-  if header.decode(second) is none { @write_run(1, @header.encode()) }
+  if not @has_header_at(1) { @write_run(1, @header.encode()) }
   @commit(@header)
 }
