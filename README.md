@@ -76,9 +76,9 @@ damaged` on standard error, and exits with 1.
   lines.
 
 ## How far to trust it
-The proofs cover the tables and the plan, and where a split may write. What the disk holds afterward
-is only tested. A proof about a result doesn't cover a run that panics, but the whole plan is made
-before the first write, so a panic in planning changes nothing.
+The proofs cover the tables and the plan, where a split may write, and part of `check`. What the disk
+holds after a split is only tested. A proof about a result doesn't cover a run that panics, but the
+whole plan is made before the first write, so a panic in planning changes nothing.
 
 **Proved of the plan**
 - `split` makes it for the folders that you named, and no others.
@@ -102,6 +102,12 @@ before the first write, so a panic in planning changes nothing.
   resize, remove or rename any file. But `resume` visits each of the image's volumes, and writes
   its header again even if it has no split to finish.
 
+**Proved of `check`**
+- Going through an image's volumes changes no file.
+- It finds a volume sound only after it has tested both headers, the tables and every file's
+  contents, and all have passed. That the tests of a header and of contents are right, and that this
+  finding is what's printed, are only tested.
+
 **Checked on every split and resume, before any block moves,** by checks that are themselves proved
 - The planned moves bring each block of each file to the place that its new catalog gives, and that
   place is among the data blocks of its own half.
@@ -117,6 +123,8 @@ before the first write, so a panic in planning changes nothing.
   header reads back as it was written.
 - That stray bytes after a file's end are noticed. Listing the last blocks and testing one for zeros
   are proved, but reading them isn't.
+- That `check` names all the damage and nothing else, and that `resume` mends the headers that it
+  names. Its whole output is compared with the damage that was done to generated images.
 - That the exchange succeeds whenever the halves fit, with every arrangement of seven blocks, and
   longer generated ones.
 - That a split's memory doesn't grow with its data: one that moves 32 MiB stays within 3 MiB. The

@@ -37,6 +37,8 @@ pub fn print_file(source: Volume, path: Str) {
 
 // Prints what it finds of each volume, and then fails if any of them is damaged.
 pub fn check(image: io.File) {
+  claim never uses files except [files.read]
+
   var checked = 0, is_sound = true
   volume.each_in(image, (number, edit found) => {
     findings = examine(found)
@@ -61,6 +63,17 @@ fn Findings.print(self, number: Int) {
 }
 
 fn examine(source: Volume) -> Findings {
+  // Both headers, the tables and every file's contents were read, and were found to be right.
+  claim if succeeds and result.is_sound {
+    Volume.has_header_at(_, 0) returned true and Volume.has_header_at(_, 1) returned true
+  }
+
+  claim if succeeds and result.is_sound {
+    any Volume.read_catalog(_) returned listed {
+      every file in listed.files { read_file(_, file, _) returned true }
+    }
+  }
+
   source.refuse_if_unfinished()
   var details = List<Text>()
   for copy_at in 0..layout.header_blocks {
@@ -74,7 +87,16 @@ fn examine(source: Volume) -> Findings {
     return Findings { is_sound: false, summary: damage.message, details }
   }
 
-  wrong = contents.files.map(file => not read_file(source, file, _ => {}))
+  var wrong = List<Bool>()
+  for index, file in contents.files {
+    invariant wrong.size == index and every i in 0..index {
+      earlier = contents.files[i]
+      wrong[i] or read_file(_, earlier, _) returned true
+    }
+
+    wrong.push(not read_file(source, file, _ => {}))
+  }
+
   details.append(report.of_files("contents", contents, wrong))
 
   var stray = List.filled(contents.files.size, false)

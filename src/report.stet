@@ -14,6 +14,12 @@ pub fn of_volume(start: Size, head: Header, contents: Catalog) -> Text {
 
 // Returns a line for every name of each file that's flagged, shown and ordered as in a listing.
 pub fn of_files(label: Str, contents: Catalog, is_flagged: [Bool]) -> List<Text> {
+  claim result.size
+    == contents.entries.count(entry => entry.kind is :file(file) and is_flagged[file])
+  claim if result.is_empty() and catalog.is_well_formed(contents) {
+    every file in 0..contents.files.size { not is_flagged[file] }
+  }
+
   var lines = List<Text>()
   for index, entry in contents.entries {
     if entry.kind is :file(file) and is_flagged[file] {
