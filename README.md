@@ -14,9 +14,16 @@ map for each half. The volumes are simulated, in an image file that [FORMAT.md](
     seq 1 3000 > tree/office/logo
     ln tree/office/logo tree/clients/acme/logo
     volsplit create disk.img tree --free 12 --scatter 1
-    volsplit split disk.img /clients/acme
 
-That prints:
+Run `check` first, since a split doesn't verify the files' contents. Save `plan`'s report too. It
+can't be worked out once there are two volumes, so it's lost if a split is interrupted in its last
+step, or can't print.
+
+    volsplit check disk.img &&
+      volsplit plan disk.img /clients/acme > report.txt &&
+      volsplit split disk.img /clients/acme
+
+`check` calls the volume sound, and `split` prints the same report that was saved:
 
     Boundary: block 94
     Volume 1 (kept): blocks 0-93, 2 files in 90 blocks, 0 free
@@ -48,11 +55,22 @@ The client's volume is everything from the boundary on, and needs nothing else:
 `split`, `plan`, `list` and `cat` use the image's first volume, or the one that `--volume N` names.
 The exit code is 1 for a refusal or a failure, and 2 for a wrong command line.
 
-If you'll need the report, save `plan`'s first. It can't be worked out once there are two volumes,
-so it's lost if a split is interrupted in its last step, or can't print.
-
 A split holds 1 MiB of file data in memory, besides the tables and the plan. On a fragmented 4.5 GB
 volume of 200,000 files with 0.5% free, it took about 3 seconds, and used about 110 MB.
+
+## How much has to be free
+Your half keeps all of the old volume's room for tables, however few files it's left with. So both
+halves fit only if the free blocks cover:
+- **The client's two headers,** which are a block each.
+- **The client's tables, twice over,** each time rounded up to whole blocks. They take 12 bytes for
+  each file, a little over 4 for each block, and 11 plus its length for each file's or folder's
+  name.
+- **A second copy of each file that has names on both sides.**
+
+That's at least 4 blocks, and about 0.2% of the client's data if its files are large. **Many small
+files need about 2 free blocks for every 100 of the client's files,** or more if their names are
+long. 50,000 one-block files need 910 free blocks (1.8%) with names of 10 bytes, and about 1,640
+(3.3%) with names of 40. If there are too few, `plan` says how many more are needed.
 
 ## What `check` says
 Each volume gets a line that calls it sound or damaged. After any damage, `check` says `the image is
@@ -76,9 +94,9 @@ damaged` on standard error, and exits with 1.
   lines.
 
 ## How far to trust it
-The proofs cover the tables and the plan, where a split may write, and part of `check`. What the disk
-holds after a split is only tested. A proof about a result doesn't cover a run that panics, but the
-whole plan is made before the first write, so a panic in planning changes nothing.
+The proofs cover the tables and the plan, where a split may write, and part of `check`. What the
+disk holds after a split is only tested. A proof about a result doesn't cover a run that panics, but
+the whole plan is made before the first write, so a panic in planning changes nothing.
 
 **Proved of the plan**
 - `split` makes it for the folders that you named, and no others.
@@ -87,7 +105,7 @@ whole plan is made before the first write, so a panic in planning changes nothin
   file's path is on the other side.
 - The boundary is one where both halves fit, no other such boundary has fewer misplaced blocks, and
   that count is right. A plan fails only if there's no such boundary. "Fit" is as
-  [NOTES.md](NOTES.md) defines it.
+  [described above](#how-much-has-to-be-free).
 - Each half's new tables are accepted when they're read, and give the planned catalog.
 
 **Proved of tables,** both those that are made and those that are accepted

@@ -14,7 +14,9 @@ test "$("$PROGRAM" list disk.img | wc -l)" = 7
 "$PROGRAM" check disk.img
 
 # Hand over the end of the image, as README.md does.
-"$PROGRAM" split disk.img /clients/acme > report
+"$PROGRAM" plan disk.img /clients/acme > report
+"$PROGRAM" split disk.img /clients/acme > printed
+cmp report printed
 boundary=$(sed -n 's/^Boundary: block //p' report)
 dd if=disk.img of=acme.img bs=4096 skip="$boundary" 2> /dev/null
 truncate -s $((boundary * 4096)) disk.img
