@@ -1,5 +1,6 @@
 // Runs the real `check` on damaged images.
 import random
+import system { FakeDisk }
 import server/scenarios { CommandResult, main_host, read_file_bytes, run_command, write_file }
 import ./catalog { Kind }
 import ./header { Header, Phase, Progress }
@@ -130,6 +131,16 @@ test "a disk error stops it after the earlier volumes' lines, and isn't called d
 
     expect printed_counts == [0, 2]
   })
+}
+
+test "an image that shrinks once it's open isn't taken for one with bad tables"
+    with Fs, Disk, FileInfo, FileControl = FakeDisk.new() {
+  image = io.open_to_write("image")
+  volume.format(image, 0, tables.encode(catalog.of_paths([], []), 4, 1, 0))
+  source = volume.open(image, 0)
+  expect examine(source).is_sound
+  image.resize(2 * 4096)
+  expect examine(source) fails Damage.truncated
 }
 
 // ## Generated images
