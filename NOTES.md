@@ -1,13 +1,12 @@
 # Notes
 
 ## Open questions about the spec
-- **Should `check` say both things when it finds damage and is then stopped?** If an unfinished
-  split or a disk error follows a damaged volume, standard error has that message alone, without
-  `the image is damaged`. The earlier lines still show the damage, and the exit code is 1 either
-  way.
+- **What should `--shared keep --shared copy` do?** The order of arguments isn't to matter, so the
+  last one can't win, as it does for `--volume`. It's taken as a wrong command line.
 
 ## Rules that must always hold
-1. Every path ends up on the side that I assigned it to, and only there, with the same contents.
+1. Every path ends up where its nearest instruction, or `--shared keep`, puts it, with the same
+   contents. It's on the other side too only if it's a folder that leads to something there.
 2. Either half works with the other one gone: nothing in it points outside it, and its free map is
    exact.
 3. Of the boundaries where both halves fit, mine leaves the fewest data blocks on the wrong side.
@@ -21,17 +20,32 @@
 8. Damage to one file, or to one volume's tables, never hides damage elsewhere from `check`, and it
    names no undamaged file.
 9. `check` changes nothing.
+10. The client's volume never has a held-back file under any name, nor anything left over from one.
+    It has a held-back folder only where that leads to a FOLDER.
+11. An interrupted split, once resumed, holds back exactly what it would have without the
+    interruption.
 
 ## Other rules
 - The client's half is always the upper one, so that mine starts where it did. The other order isn't
   tried, even where it would move less.
 - Of several equally good boundaries, the lowest is chosen.
-- The client's paths don't change, so its volume also has the folders that lead to the chosen ones,
-  with nothing else in them. Those folders stay in the kept volume too.
+- No path changes, so each volume also has the folders that lead to what it has, with nothing else
+  in them. A client's folder that's left empty still goes.
 - A folder may be named twice, or inside another, and `/` hands over everything. An empty argument, a
   path with `..` in it, and a file are refused.
-- A file with names on both sides is copied to each. Its blocks are reported apart from the
-  misplaced ones, since one copy has to cross wherever the boundary is.
+- A `--keep` is spelled as a FOLDER is, may be repeated, and may lie outside every FOLDER. One that
+  names nothing, has `..` as one of its names, or is also a FOLDER is refused.
+- A `--keep-name` holds back every path in the volume whose last name matches, except a FOLDER
+  itself. Only `*` is special in it, and it may match nothing.
+- A PATH or PATTERN that starts with a dash is joined to its option, as in `--keep-name=-old*`, so
+  that a forgotten value can't swallow the next option.
+- Under `--shared copy`, a file with names on both sides is copied to each, and is refused if one of
+  them is held back. Its blocks are reported apart from the misplaced ones, since one copy has to
+  cross wherever the boundary is. Under `--shared keep`, all its names stay with me.
+- Of several reasons to refuse a split, the first of these is given: a missing FOLDER, a missing
+  `--keep`, a path that's both, a held-back file that the client would get, stray bytes, and no room.
+- A report's `Held back` section has each path that stays although the folder it's in goes. So it
+  leaves out what's inside a held-back folder, and what lies outside every FOLDER.
 - Names that share a file within one half still share it afterward.
 - If the halves don't fit, the message says how many more blocks they need.
 - Reports number blocks from the start of the image. The client's volume comes right after the kept
@@ -48,7 +62,8 @@
   carries over. So a file that was damaged before is still reported by `check` afterward.
 - Stray bytes after a file's end could be the other side's, so `plan` and `split` refuse the volume,
   and name one such file. `cat` still reads it, and no command cleans it.
-- The volume at which an unfinished split or a disk error stops `check` gets no line.
+- The volume at which an unfinished split or a disk error stops `check` gets no line. Standard error
+  then has that message alone, even if an earlier volume was damaged.
 - To `check`, any bytes after the last volume are one more volume, with no valid header.
 - `create` never replaces a file, keeps hard links, and refuses symbolic links and special files.
   It doesn't store owners, permissions or times. A name's bytes that aren't UTF-8 are stored as
