@@ -1,12 +1,14 @@
 // Splits generated volumes with the real command, and compares all of the outcome with a model that
 // is written from SPEC.md and FORMAT.md. Each block's contents say whose it is, so the model finds
 // blocks in an image without reading its tables.
+import codec
 import crc
 import random
 import server/scenarios {
   CommandResult, check_concurrent, main_host, power_loss, read_file_bytes, run_command,
   start_command, write_file,
 }
+import sha256
 import system { FakeDisk }
 import tasks
 import ./catalog { File, Kind }
@@ -539,6 +541,20 @@ test "a volume that's half split is refused until it's resumed" with scenarios {
     expect read_image() == halfway
     expect run_command("resume image").stdout == planned + "Finished the split of volume 1.\n"
     expect run_command("resume image") == CommandResult { stdout: nothing_to_finish("2 volumes") }
+  })
+}
+
+// A CRC would be blind to the headers, since each ends with its own.
+fn image_hash() -> Text { codec.hex(sha256.sha256(read_image())[..8]) }
+
+// The hashes are of the images that volsplit left, halfway and at the end, before it had `--keep`.
+test "a split that an earlier release began is finished as it would have been" with scenarios {
+  scenarios.run(program.main, autostart: false, () => {
+    _ = model_of(crowded).make_image(crowded)
+    expect split_until_failure(20).exit_code == 1
+    expect image_hash() == "4664f77e81f3d87b"
+    expect run_command("resume image").stdout.ends_with("Finished the split of volume 1.\n")
+    expect image_hash() == "446dfb2beeb472d3"
   })
 }
 
