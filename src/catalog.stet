@@ -5,8 +5,10 @@ pub data File { size: Size, checksum: u32, blocks: List<u32> }
 // A file's case holds its index in the catalog's files.
 pub type Kind = file(u32) | folder
 
-// is_leaving marks a folder that a split in progress is handing over.
-pub data Entry { parent: u32, name: Text, kind: Kind, is_leaving: Bool = false }
+// What a split in progress does with a path, and with all below it that has no nearer mark.
+pub type Mark = unmarked | leaving
+
+pub data Entry { parent: u32, name: Text, kind: Kind, mark: Mark = :unmarked }
 
 // The entries are in the order that FORMAT.md gives: the root, and then by parent and name.
 pub data Catalog { files: List<File>, entries: List<Entry> }
@@ -61,7 +63,7 @@ pub spec fn is_storable_file(file: File) -> Bool {
 }
 
 pub spec fn is_storable_entry(entry: Entry) -> Bool {
-  entry.name.size < 1 << 16 and (entry.kind is :folder or not entry.is_leaving)
+  entry.name.size < 1 << 16 and (entry.kind is :folder or entry.mark is not :leaving)
 }
 
 // Returns the names that lead from the root to this entry.
@@ -200,30 +202,44 @@ pub spec fn Catalog.has_folder_at(self, index: Int) -> Bool {
   0 <= index < @entries.size and @entries[index].kind is :folder
 }
 
-// Marks just the folders at these indexes.
-pub fn Catalog.mark_leaving(edit self, folders: [Size]) {
-  proved require every folder in folders { @has_folder_at(folder) }
-  claim @files == old @files and @entries.size == old @entries.size
-  claim every i, entry in @entries {
-    entry == Entry { ..(old @entries)[i], is_leaving: folders.any(folder => folder == i) }
-  }
-
-  claim if is_well_formed(old self) { is_well_formed(self) }
-
-  for edit entry in @entries { entry.is_leaving = false }
-  for folder in folders { @entries[folder].is_leaving = true }
+pub spec fn Catalog.is_same_but_for_marks(self, other: Catalog) -> Bool {
+  @files == other.files
+    and @entries.size == other.entries.size
+    and every i, entry in @entries { entry == Entry { ..other.entries[i], mark: entry.mark } }
 }
 
-pub fn Catalog.leaving(self) -> List<Size> {
-  claim every index in result { index < @entries.size and @entries[index].is_leaving }
-  claim every i, entry in @entries {
-    if entry.is_leaving { result.has(i) }
+// Replaces every entry's mark.
+pub fn Catalog.set_marks(edit self, marks: [Mark]) {
+  proved require marks.size == @entries.size
+  proved require every i, mark in marks { mark is not :leaving or @has_folder_at(i) }
+  claim @is_same_but_for_marks(old self)
+  claim every i, entry in @entries { entry.mark == marks[i] }
+  claim if is_well_formed(old self) { is_well_formed(self) }
+
+  for i, edit entry in @entries { entry.mark = marks[i] }
+}
+
+// Returns the entry's own mark, or else that of the closest folder above it that has one.
+pub spec fn nearest_mark(entries: [Entry], index: Int) -> Mark {
+  decreases max(index, 0)
+
+  if not (0 <= index < entries.size) { return :unmarked }
+  if entries[index].mark is :unmarked and has_parent(entries, index) {
+    nearest_mark(entries, entries[index].parent)
+  } else {
+    entries[index].mark
+  }
+}
+
+pub fn Catalog.nearest_marks(self) -> List<Mark> {
+  proved require is_tree(@entries)
+  claim result.size == @entries.size
+  claim every i, mark in result { mark == nearest_mark(@entries, i) }
+
+  var marks = @entries.map(entry => entry.mark)
+  for i, entry in @entries {
+    if entry.mark is :unmarked { marks[i] = marks[entry.parent] }
   }
 
-  var folders = List<Size>()
-  for index, entry in @entries {
-    if entry.is_leaving { folders.push(index) }
-  }
-
-  folders
+  marks
 }

@@ -36,7 +36,7 @@ pub spec fn block_bytes(block: u32) -> List<u8> { four_bytes(block) }
 
 pub spec fn entry_bytes(entry: Entry) -> List<u8> {
   opaque
-  code: u8 = if entry.kind is :file(_) { 0 } else if entry.is_leaving { 2 } else { 1 }
+  code: u8 = if entry.kind is :file(_) { 0 } else if entry.mark is :leaving { 2 } else { 1 }
   file: u32 = if entry.kind is :file(index) { index } else { 0 }
   four_bytes(entry.parent)
     + [code]
@@ -88,7 +88,7 @@ fn put_entry(edit bytes: List<u8>, entry: Entry) {
 
   (kind, file): (u8, u32) = match entry.kind {
     :file(index) => (file_kind, index)
-    :folder => (if entry.is_leaving { leaving_kind } else { folder_kind }, 0)
+    :folder => (if entry.mark is :leaving { leaving_kind } else { folder_kind }, 0)
   }
 
   bytes.put_le32(entry.parent)
@@ -271,7 +271,7 @@ fn read_entry(edit input: Cursor) -> Entry {
 
   name_size = input.le16()
   name = input.bytes(name_size).utf8() else fail Damage.bad_name
-  Entry { parent, name, kind, is_leaving: code == leaving_kind }
+  Entry { parent, name, kind, mark: if code == leaving_kind { :leaving } else { :unmarked } }
 }
 
 fn is_name(name: Str) -> Bool {

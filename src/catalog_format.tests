@@ -54,7 +54,7 @@ test "whatever is accepted has just one encoding" (position: u8, byte: u8) {
 
 test "marks are kept, and take no room" {
   var contents = sample()
-  contents.mark_leaving([1, 0])
-  expect decode(encode(contents)).leaving() == [0, 1]
+  contents.set_marks([:leaving, :leaving, :unmarked, :unmarked])
+  expect decode(encode(contents)) == contents and contents != sample()
   expect encode(contents).size == encode(sample()).size
 }

@@ -4,6 +4,7 @@ import io
 import system
 import ./create
 import ./damage { Damage }
+import ./handover { Request }
 import ./inspect
 import ./layout { BlockCount }
 import ./padding
@@ -96,17 +97,16 @@ fn run(command: Command) {
     :split(path, folders, options) => {
       image = open_to_edit(path.path())
       var target = volume.find(image, options.volume)
-      planned = split.split(edit target, folders)
+      planned = split.split(edit target, Request { folders })
       report_finished(image, report.of_split(options.volume, target.start, planned, options.moves))
     }
     :resume(path) => resume_all(open_to_edit(path.path()))
-    :plan(path, paths, options) => {
+    :plan(path, folders, options) => {
       image = open_to_read(path.path())
       source = volume.find(image, options.volume)
-      whole = source.read_catalog()
-      folders = plan.find_folders(whole, paths)
+      whole = handover.mark(source.read_catalog(), Request { folders })
       padding.check(source, whole)
-      planned = plan.make(source.header, whole, folders)
+      planned = plan.make(source.header, whole)
       unlock_and_print(image, report.of_split(options.volume, source.start, planned, options.moves))
     }
     :list(path, choice) => {

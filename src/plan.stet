@@ -23,26 +23,6 @@ pub data Plan {
   shared: List<SharedFile>,
 }
 
-// Returns the index of each folder's entry.
-pub fn find_folders(whole: Catalog, paths: [Text]) -> List<Size> {
-  proved require catalog.is_tree(whole.entries)
-  claim if succeeds {
-    every index in result { whole.has_folder_at(index) }
-  }
-
-  claim if succeeds {
-    result.size == paths.size and every i, path in paths {
-      catalog.names_to(whole.entries, result[i]) == catalog.names_in(path.parts('/'))
-    }
-  }
-
-  paths.map(path => {
-    index = whole.find(path) else fail Refusal.no_such_folder(path)
-    if whole.entries[index].kind is :file(_) { fail Refusal.no_such_folder(path) }
-    index
-  })
-}
-
 // These are written from FORMAT.md. The kept half goes on using the old volume's slots, and the
 // client's are as small as its tables allow.
 pub spec fn halves_fit(head: Header, division: Division, at: Int) -> Bool {
@@ -89,7 +69,8 @@ pub spec fn Plan.divides(self, head: Header) -> Bool {
     and @kept.tables.header.slot != head.slot
 }
 
-pub fn make(head: Header, whole: Catalog, folders: [Size]) -> Plan {
+// The catalog's marks say what goes.
+pub fn make(head: Header, whole: Catalog) -> Plan {
   proved require catalog.is_well_formed(whole) and catalog.uses_no_block_twice(whole.files)
   claim if succeeds {
     every round in result.rounds { rehearsal.can_be_interrupted(round, head) }
@@ -103,7 +84,7 @@ pub fn make(head: Header, whole: Catalog, folders: [Size]) -> Plan {
   }
 
   // What divide claims of its halves holds of these too, after the moves.
-  claim if sides.divide(whole, folders, head.blocks) returns division {
+  claim if sides.divide(whole, head.blocks) returns division {
     if succeeds {
       moves = all_moves_of(result.rounds)
       is_best(result.boundary, head, division)
@@ -114,7 +95,7 @@ pub fn make(head: Header, whole: Catalog, folders: [Size]) -> Plan {
     }
   }
 
-  division = sides.divide(whole, folders, head.blocks)
+  division = sides.divide(whole, head.blocks)
   client_load = catalog_format.load(division.client)
   chosen = choose_boundary(head, division, client_load)
   Division { kept, client, owners, shared } = take division

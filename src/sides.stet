@@ -30,42 +30,35 @@ pub data SharedFile { kept_paths: List<Text> = [], client_paths: List<Text> = []
 // The two catalogs still have the whole volume's block numbers. owners has an item for each block.
 pub data Division { kept: Catalog, client: Catalog, owners: List<Owner>, shared: List<SharedFile> }
 
-pub spec fn is_assigned_to_client(whole: Catalog, folders: [Size], index: Int) -> Bool {
-  any folder in folders { is_under(whole.entries, index, folder) }
+pub spec fn is_assigned_to_client(whole: Catalog, index: Int) -> Bool {
+  catalog.nearest_mark(whole.entries, index) is :leaving
 }
 
 // The half has each of its side's paths, with the same contents. All that it has besides is the
 // root, and for the client, the folders that lead to the chosen ones.
-pub spec fn holds_side(half: Catalog, whole: Catalog, folders: [Size], client: Bool) -> Bool {
+pub spec fn holds_side(half: Catalog, whole: Catalog, client: Bool) -> Bool {
   every i in 0..whole.entries.size {
-    if is_assigned_to_client(whole, folders, i) == client {
+    if is_assigned_to_client(whole, i) == client {
       any j in 0..half.entries.size { is_copy(whole, i, half, j) }
     }
   }
     and every j in 1..half.entries.size {
-      any i in 0..whole.entries.size {
-        is_copy(whole, i, half, j) and may_be_on(whole, folders, i, client)
-      }
+      any i in 0..whole.entries.size { is_copy(whole, i, half, j) and may_be_on(whole, i, client) }
     }
 }
 
-pub spec fn may_be_on(whole: Catalog, folders: [Size], index: Int, client: Bool) -> Bool {
-  is_assigned_to_client(whole, folders, index) == client
-    or client and any folder in folders { is_under(whole.entries, folder, index) }
+pub spec fn may_be_on(whole: Catalog, index: Int, client: Bool) -> Bool {
+  is_assigned_to_client(whole, index) == client
+    or client and any below, entry in whole.entries {
+      entry.mark is :leaving and is_under(whole.entries, below, index)
+    }
 }
 
 // The harm that this rules out: neither side can find a file at a path that went to the other.
-pub proof fn no_file_crosses(
-  half: Catalog,
-  whole: Catalog,
-  folders: [Size],
-  client: Bool,
-  i: Int,
-  j: Int,
-) {
-  require is_well_formed(whole), holds_side(half, whole, folders, client)
+pub proof fn no_file_crosses(half: Catalog, whole: Catalog, client: Bool, i: Int, j: Int) {
+  require is_well_formed(whole), holds_side(half, whole, client)
   require 0 <= i < whole.entries.size, whole.entries[i].kind is :file(_)
-  require is_assigned_to_client(whole, folders, i) != client, 0 <= j < half.entries.size
+  require is_assigned_to_client(whole, i) != client, 0 <= j < half.entries.size
   claim names_to(half.entries, j) != names_to(whole.entries, i)
 
   prove every other in 0..whole.entries.size {
@@ -74,18 +67,18 @@ pub proof fn no_file_crosses(
     catalog.paths_are_unique(whole.entries, other, i)
   }
 
-  prove every folder in folders {
-    if is_under(whole.entries, folder, i) { folder == i }
+  prove every below in 0..whole.entries.size {
+    if is_under(whole.entries, below, i) { below == i }
   } by {
-    nothing_is_under_a_file(whole.entries, folder, i)
+    nothing_is_under_a_file(whole.entries, below, i)
   }
 }
 
-// The client gets the entries at these indexes and all that's below them, at the same paths.
-pub fn divide(whole: Catalog, folders: [Size], volume_blocks: Size) -> Division {
+// The client gets each entry whose nearest mark says that it's leaving, at the same path.
+pub fn divide(whole: Catalog, volume_blocks: Size) -> Division {
   proved require is_well_formed(whole) and uses_no_block_twice(whole.files)
-  claim holds_side(result.kept, whole, folders, false)
-  claim holds_side(result.client, whole, folders, true)
+  claim holds_side(result.kept, whole, false)
+  claim holds_side(result.client, whole, true)
   claim is_well_formed(result.kept) and uses_no_block_twice(result.kept.files)
   claim is_well_formed(result.client) and uses_no_block_twice(result.client.files)
   claim result.owners.size == volume_blocks
@@ -94,35 +87,12 @@ pub fn divide(whole: Catalog, folders: [Size], volume_blocks: Size) -> Division 
       and owner.is_client == uses_block(result.client.files, block)
   }
 
-  is_client = assign_entries(whole, folders)
+  is_client = whole.nearest_marks().map(mark => mark is :leaving)
   file_owners = assign_files(whole, is_client)
   owners = assign_blocks(whole.files, file_owners, volume_blocks)
-  kept = half_for(whole, proof_only(folders), is_client, false)
-  client = half_for(whole, proof_only(folders), is_client, true)
+  kept = half_for(whole, is_client, false)
+  client = half_for(whole, is_client, true)
   Division { kept, client, owners, shared: shared_files(whole, is_client, file_owners) }
-}
-
-// Returns whether each entry is the client's.
-fn assign_entries(whole: Catalog, folders: [Size]) -> List<Bool> {
-  proved require catalog.is_tree(whole.entries)
-  claim is_assignment(result, whole, folders)
-
-  var is_client = List.filled(whole.entries.size, false)
-  for done, folder in folders {
-    invariant every k in 0..is_client.size {
-      is_client[k] == any earlier in folders[..done] { earlier == k }
-    }
-
-    is_client[folder] = true
-  }
-
-  for i, entry in whole.entries {
-    invariant every k in 0..i { is_client[k] == is_assigned_to_client(whole, folders, k) }
-
-    is_client[i] = is_client[i] or is_client[entry.parent]
-  }
-
-  is_client
 }
 
 fn assign_files(whole: Catalog, is_client: [Bool]) -> List<Owner> {
@@ -151,25 +121,20 @@ fn assign_blocks(files: [File], file_owners: [Owner], volume_blocks: Size) -> Li
   owners
 }
 
-fn half_for(
-  whole: Catalog,
-  folders: ProofOnly<[Size]>,
-  is_client: [Bool],
-  client: Bool,
-) -> Catalog {
+fn half_for(whole: Catalog, is_client: [Bool], client: Bool) -> Catalog {
   proved require is_well_formed(whole) and uses_no_block_twice(whole.files)
-  proved require is_assignment(is_client, whole, folders)
+  proved require is_assignment(is_client, whole)
   claim is_well_formed(result) and uses_no_block_twice(result.files)
-  claim holds_side(result, whole, folders, client)
+  claim holds_side(result, whole, client)
   claim has_files_of_side(result, whole, is_client, client)
 
   wanted = is_client.map(is_chosen => is_chosen == client)
   prove every top in 0..wanted.size {
     if subset.leads_to_wanted(whole.entries, wanted, top) {
-      may_be_on(whole, folders, top, client) and (whole.entries[top].kind is :folder or wanted[top])
+      may_be_on(whole, top, client) and (whole.entries[top].kind is :folder or wanted[top])
     }
   } by {
-    what_leads_to_a_side(whole, folders, wanted, client, top)
+    what_leads_to_a_side(whole, wanted, client, top)
   }
 
   half = subset.of(whole, wanted)

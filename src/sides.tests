@@ -1,4 +1,5 @@
 import ./catalog_format
+import ./handover
 
 fn one_block(block: u32) -> File { File { size: 1, checksum: block, blocks: [block] } }
 
@@ -22,9 +23,8 @@ fn sample() -> Catalog {
   )
 }
 
-fn divide_at(paths: [Str]) -> Division {
-  whole = sample()
-  divide(whole, paths.map(path => whole.find(path) else panic("no such path")), 5)
+fn divide_at(paths: [Text]) -> Division {
+  divide(handover.mark(sample(), handover.Request { folders: paths }), 5)
 }
 
 // Returns each path, with a file's block after it. The catalog has to be a valid one.

@@ -3,6 +3,7 @@ import crc
 import io
 import ./damage { Damage }
 import ./exchange { Round }
+import ./handover { Request }
 import ./header { Header, Progress }
 import ./layout { block_size }
 import ./padding
@@ -12,31 +13,24 @@ import ./rehearsal { can_be_interrupted }
 import ./tables
 import ./volume { Volume }
 
-pub fn split(edit target: Volume, folders: [Text]) -> Plan {
-  // Nothing is written until the folders have been found and the plan has been made and rehearsed.
-  claim before io.File.write_at(_, _, _) { plan.find_folders returned _ and plan.make returned _ }
+pub fn split(edit target: Volume, request: Request) -> Plan {
+  // Nothing is written until the paths have been found and the plan has been made and rehearsed.
+  claim before io.File.write_at(_, _, _) { handover.mark returned _ and plan.make returned _ }
   claim before io.File.write_at(_, _, _) { padding.check returned _ }
 
-  // The plan is for the folders that were asked for, and no others.
-  claim before plan.make(_, _, chosen) {
-    any plan.find_folders(_, paths) returned found {
-      paths == folders
-        and (every index in chosen { found.has(index) })
-        and every index in found { chosen.has(index) }
-    }
-  }
+  // The plan is for what was asked for, and nothing else.
+  claim before plan.make(_, contents) { handover.mark(_, request) returned contents }
 
   claim before io.File.write_at(_, at, bytes) { (old target).covers(at, bytes.size) }
   claim never uses files except [files.read, io.File.write_at, io.File.sync]
 
-  var whole = target.read_catalog()
-  whole.mark_leaving(plan.find_folders(whole, folders))
+  whole = handover.mark(target.read_catalog(), request)
   padding.check(target, whole)
 
   // The plan is made from just what the volume will record, so that `resume` makes the same one.
   head = target.header
   marked = tables.encode(whole, head.blocks, head.slot_blocks, head.spare_slot())
-  planned = plan.make(marked.header, whole, whole.leaving())
+  planned = plan.make(marked.header, whole)
   progress = Progress { rounds_done: 0, plan_checksum: checksum_of(planned) }
 
   {
@@ -69,9 +63,7 @@ pub fn resume(edit target: Volume) -> Plan? {
     return none
   }
 
-  planned = plan.make(target.header, whole, whole.leaving()) catch Refusal(_) {
-    fail Damage.other_plan
-  }
+  planned = plan.make(target.header, whole) catch Refusal(_) { fail Damage.other_plan }
 
   if checksum_of(planned) != progress.plan_checksum or progress.rounds_done > planned.rounds.size {
     fail Damage.other_plan

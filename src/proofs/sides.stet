@@ -1,9 +1,9 @@
-// Why the halves' catalogs and the blocks' owners follow from the chosen folders.
+// Why the halves' catalogs and the blocks' owners follow from the whole catalog's marks.
 part of sides
 
-spec fn is_assignment(is_client: [Bool], whole: Catalog, folders: [Size]) -> Bool {
+spec fn is_assignment(is_client: [Bool], whole: Catalog) -> Bool {
   is_client.size == whole.entries.size
-    and every i in 0..is_client.size { is_client[i] == is_assigned_to_client(whole, folders, i) }
+    and every i in 0..is_client.size { is_client[i] == is_assigned_to_client(whole, i) }
 }
 
 // Whether one of the first `done` entries names the file on this side.
@@ -47,25 +47,17 @@ spec fn is_file_of_side(copied: File, whole: Catalog, is_client: [Bool], client:
   }
 }
 
-proof fn what_leads_to_a_side(
-  whole: Catalog,
-  folders: [Size],
-  wanted: [Bool],
-  client: Bool,
-  top: Int,
-) {
+proof fn what_leads_to_a_side(whole: Catalog, wanted: [Bool], client: Bool, top: Int) {
   require catalog.is_tree(whole.entries), wanted.size == whole.entries.size, 0 <= top < wanted.size
-  require every i in 0..wanted.size {
-    wanted[i] == (is_assigned_to_client(whole, folders, i) == client)
-  }
+  require every i in 0..wanted.size { wanted[i] == (is_assigned_to_client(whole, i) == client) }
 
   require subset.leads_to_wanted(whole.entries, wanted, top)
-  claim may_be_on(whole, folders, top, client)
+  claim may_be_on(whole, top, client)
   claim whole.entries[top].kind is :folder or wanted[top]
 
   prove every below in 0..wanted.size {
     if wanted[below] and is_under(whole.entries, below, top) {
-      may_be_on(whole, folders, top, client) and (whole.entries[top].kind is :folder or wanted[top])
+      may_be_on(whole, top, client) and (whole.entries[top].kind is :folder or wanted[top])
     }
   } by {
     if whole.entries[top].kind is :file(_) { nothing_is_under_a_file(whole.entries, below, top) }

@@ -65,7 +65,7 @@ spec fn are_entries_copied(
       and entries[j].name == originals[i].name
       and originals[i].parent < new_entry.size
       and entries[j].parent == new_entry[originals[i].parent]
-      and not entries[j].is_leaving
+      and entries[j].mark is :unmarked
       and match originals[i].kind {
         :folder => entries[j].kind is :folder
         :file(file) =>
