@@ -41,8 +41,13 @@ blocks in order (4 each). Its last block is padded with zeros.
 
 An **entry** is one name in a folder: the index of that folder's entry (4), a kind (1), the index of
 a file, or 0 for a folder (4), the size of the name (2), and the name in UTF-8. Kind 0 is a file,
-kind 1 is a folder, and kind 2 is a folder that a split is handing over. Several entries may name one
-file, as hard links do, and every file has a name.
+and kind 1 is a folder. Several entries may name one file, as hard links do, and every file has a
+name.
+
+The other kinds are a split's **marks**: 2 is a folder that it's handing over, 3 is a folder that it's
+holding back, and 4 is a file's name that it's holding back. Kinds 3 and 4 are damage unless the phase
+is *exchanging*. An entry goes to the client if its nearest mark, which is its own or else that of the
+closest folder above it, is 2.
 
 Entry 0 is the root, which has no name and is its own parent. The rest come after their parents, and
 are sorted by parent and then by name, so each folder's directory is one sorted run. A name isn't
@@ -52,7 +57,7 @@ empty, `.` or `..`, and has no `/` or zero byte.
 Each step ends by syncing what it wrote, and then writing and syncing each copy of the header in
 turn. No step overwrites anything that it needs, so one that's interrupted can be done again.
 
-1. Write the tables to the spare slot with the client's folders marked, and switch to that slot. The
+1. Write the tables to the spare slot with the marks in them, and switch to that slot. The
    phase is now *exchanging*, and the whole plan can be worked out again from these tables.
 2. For each round of the plan, copy its blocks into holes, and count the round in the header. The
    spare slot is the buffer that supplies the first holes, if there are too few.

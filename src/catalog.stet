@@ -6,7 +6,7 @@ pub data File { size: Size, checksum: u32, blocks: List<u32> }
 pub type Kind = file(u32) | folder
 
 // What a split in progress does with a path, and with all below it that has no nearer mark.
-pub type Mark = unmarked | leaving
+pub type Mark = unmarked | leaving | held_back
 
 pub data Entry { parent: u32, name: Text, kind: Kind, mark: Mark = :unmarked }
 

@@ -8,7 +8,7 @@ part proofs/catalog_format
 
 import cursor { Cursor }
 import ./catalog {
-  Catalog, Entry, File, Kind, is_storable_entry, is_storable_file, is_tree, is_well_formed,
+  Catalog, Entry, File, Kind, Mark, is_storable_entry, is_storable_file, is_tree, is_well_formed,
   links_match, names_file,
 }
 import ./damage { Damage }
@@ -17,6 +17,8 @@ import ./layout
 const file_kind = 0
 const folder_kind = 1
 const leaving_kind = 2
+const held_folder_kind = 3
+const held_file_kind = 4
 
 // ## The bytes of each part, by FORMAT.md
 
@@ -36,7 +38,14 @@ pub spec fn block_bytes(block: u32) -> List<u8> { four_bytes(block) }
 
 pub spec fn entry_bytes(entry: Entry) -> List<u8> {
   opaque
-  code: u8 = if entry.kind is :file(_) { 0 } else if entry.mark is :leaving { 2 } else { 1 }
+  code: u8 = match (entry.kind, entry.mark) {
+    (:file(_), :held_back) => 4
+    (:file(_), _) => 0
+    (:folder, :unmarked) => 1
+    (:folder, :leaving) => 2
+    (:folder, :held_back) => 3
+  }
+
   file: u32 = if entry.kind is :file(index) { index } else { 0 }
   four_bytes(entry.parent)
     + [code]
@@ -86,9 +95,12 @@ fn put_entry(edit bytes: List<u8>, entry: Entry) {
   claim bytes == old bytes + entry_bytes(entry)
   claim bytes.size == old bytes.size + 11 + entry.name.size
 
-  (kind, file): (u8, u32) = match entry.kind {
-    :file(index) => (file_kind, index)
-    :folder => (if entry.mark is :leaving { leaving_kind } else { folder_kind }, 0)
+  (kind, file): (u8, u32) = match (entry.kind, entry.mark) {
+    (:file(index), :held_back) => (held_file_kind, index)
+    (:file(index), _) => (file_kind, index)
+    (:folder, :unmarked) => (folder_kind, 0)
+    (:folder, :leaving) => (leaving_kind, 0)
+    (:folder, :held_back) => (held_folder_kind, 0)
   }
 
   bytes.put_le32(entry.parent)
@@ -263,15 +275,18 @@ fn read_entry(edit input: Cursor) -> Entry {
   parent = input.le32()
   code = input.u8()
   file = input.le32()
-  kind: Kind = match code {
-    catalog_format.file_kind => :file(file)
-    catalog_format.folder_kind | catalog_format.leaving_kind if file == 0 => :folder
+  (kind, mark): (Kind, Mark) = match code {
+    catalog_format.file_kind => (:file(file), :unmarked)
+    catalog_format.held_file_kind => (:file(file), :held_back)
+    catalog_format.folder_kind if file == 0 => (:folder, :unmarked)
+    catalog_format.leaving_kind if file == 0 => (:folder, :leaving)
+    catalog_format.held_folder_kind if file == 0 => (:folder, :held_back)
     else => fail Damage.bad_kind
   }
 
   name_size = input.le16()
   name = input.bytes(name_size).utf8() else fail Damage.bad_name
-  Entry { parent, name, kind, mark: if code == leaving_kind { :leaving } else { :unmarked } }
+  Entry { parent, name, kind, mark }
 }
 
 fn is_name(name: Str) -> Bool {

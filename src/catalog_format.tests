@@ -58,3 +58,11 @@ test "marks are kept, and take no room" {
   expect decode(encode(contents)) == contents and contents != sample()
   expect encode(contents).size == encode(sample()).size
 }
+
+test "so are those of what's held back, as FORMAT.md numbers them" {
+  var contents = sample()
+  contents.set_marks([:leaving, :held_back, :held_back, :unmarked])
+  bytes = encode(contents)
+  expect decode(bytes) == contents and bytes.size == encode(sample()).size
+  expect [32, 43, 55, 67].map(at => bytes[at]) == [2, 3, 4, 0]
+}

@@ -351,3 +351,16 @@ test "resume mends each header that check says it will, whatever else is damaged
     }
   })
 }
+
+test "a volume that isn't being split has nothing that's marked as held back" with scenarios {
+  var contents = catalog.of_paths([], [("a", :folder)])
+  contents.set_marks([:unmarked, :held_back])
+  made = tables.encode(contents, 4, 1, 0)
+  var image = concat([made.header.encode(), made.header.encode(), made.bytes])
+  image.grow_to(4 * 4096, 0)
+  scenarios.run(program.main, autostart: false, () => {
+    write_file("image", image)
+    expect run_command("check image")
+      == damaged(["volume 1 is damaged: an entry is neither a file nor a folder"])
+  })
+}

@@ -35,7 +35,7 @@ pub spec fn is_assigned_to_client(whole: Catalog, index: Int) -> Bool {
 }
 
 // The half has each of its side's paths, with the same contents. All that it has besides is the
-// root, and for the client, the folders that lead to the chosen ones.
+// root, and the folders that lead to what's marked for it.
 pub spec fn holds_side(half: Catalog, whole: Catalog, client: Bool) -> Bool {
   every i in 0..whole.entries.size {
     if is_assigned_to_client(whole, i) == client {
@@ -48,10 +48,14 @@ pub spec fn holds_side(half: Catalog, whole: Catalog, client: Bool) -> Bool {
 }
 
 pub spec fn may_be_on(whole: Catalog, index: Int, client: Bool) -> Bool {
-  is_assigned_to_client(whole, index) == client
-    or client and any below, entry in whole.entries {
-      entry.mark is :leaving and is_under(whole.entries, below, index)
-    }
+  is_assigned_to_client(whole, index) == client or leads_to_mark(whole.entries, index, client)
+}
+
+pub spec fn leads_to_mark(entries: [Entry], top: Int, client: Bool) -> Bool {
+  any below, entry in entries {
+    is_under(entries, below, top)
+      and if client { entry.mark is :leaving } else { entry.mark is :held_back }
+  }
 }
 
 // The harm that this rules out: neither side can find a file at a path that went to the other.

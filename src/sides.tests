@@ -1,3 +1,4 @@
+import ./catalog { Mark }
 import ./catalog_format
 import ./handover
 
@@ -62,4 +63,38 @@ test "naming a folder twice, or one inside another, changes nothing" {
 test "handing over the root leaves an empty root" {
   division = divide_at(["/"])
   expect listing(division.kept) == "/" and listing(division.client) == listing(sample())
+}
+
+fn divide_holding(leaving: [Text], held_back: [Text]) -> Division {
+  var whole = sample()
+  marks = List.filled_by(whole.entries.size, i => {
+    path = whole.path(i)
+    if leaving.has(path) {
+      Mark.leaving
+    } else if held_back.has(path) {
+      :held_back
+    } else {
+      :unmarked
+    }
+  })
+
+  whole.set_marks(marks)
+  divide(whole, 5)
+}
+
+test "what's held back stays, with the folders that lead to it, and an emptied folder still goes" {
+  division = divide_holding(["/work"], ["/work/acme/b", "/work/acme/c", "/work/acme2/b"])
+  expect listing(division.client)
+    == "/ /work /work/acme /work/acme/a=0 /work/acme/empty /work/acme2 /work/d=2"
+  expect listing(division.kept)
+    == "/ /e=3 /f=3 /work /work/acme /work/acme/b=1 /work/acme/c=1 /work/acme2 /work/acme2/b=1"
+  expect division.owners == [:client, :kept, :client, :kept, :nobody]
+}
+
+test "the nearest mark decides" {
+  division = divide_holding(["/", "/work/acme/empty"], ["/work"])
+  expect listing(division.client) == "/ /e=3 /f=3 /work /work/acme /work/acme/empty"
+  expect listing(division.kept)
+    == "/ /work /work/acme /work/acme/a=0 /work/acme/b=1 "
+      + "/work/acme/c=1 /work/acme2 /work/acme2/b=1 /work/d=2"
 }

@@ -138,7 +138,15 @@ pub fn Volume.read_catalog(self) -> Catalog {
 
   var bytes = List.filled(@header.tables_bytes, u8(0))
   @read_run(@header.slot_start(@header.slot), edit bytes)
-  tables.decode(@header, bytes)
+  contents = tables.decode(@header, bytes)
+
+  // These two kinds of entry only exist while a split needs them.
+  if @header.phase is not :exchanging(_)
+      and contents.entries.any(entry => entry.mark is :held_back) {
+    fail Damage.bad_kind
+  }
+
+  contents
 }
 
 // Writes the whole slot, so that nothing of what it held is left.
