@@ -1,9 +1,10 @@
 // Turns what a split was asked for into marks on the catalog, which are all that the plan goes by.
 import ./catalog { Catalog, Entry, Mark, is_tree, is_well_formed, names_in, names_to }
 import ./refusal { Refusal }
+import ./report
 
 // The paths are as they were given.
-pub data Request { folders: List<Text> }
+pub data Request { folders: List<Text>, keeps: List<Text> = [] }
 
 pub spec fn is_at(entries: [Entry], index: Int, path: Str) -> Bool {
   names_to(entries, index) == names_in(path.parts('/'))
@@ -11,7 +12,8 @@ pub spec fn is_at(entries: [Entry], index: Int, path: Str) -> Bool {
 
 // What the request says of this very path.
 pub spec fn own_instruction(entries: [Entry], request: Request, index: Int) -> Mark {
-  if any path in request.folders { is_at(entries, index, path) } { :leaving } else { :unmarked }
+  if any path in request.folders { is_at(entries, index, path) } { return :leaving }
+  if any path in request.keeps { is_at(entries, index, path) } { :held_back } else { :unmarked }
 }
 
 pub fn mark(take whole: Catalog, request: Request) -> Catalog {
@@ -28,6 +30,7 @@ pub fn mark(take whole: Catalog, request: Request) -> Catalog {
 
   marks = read_instructions(whole, request)
   whole.set_marks(marks)
+  refuse_leaks(whole)
   whole
 }
 
@@ -36,6 +39,13 @@ fn read_instructions(whole: Catalog, request: Request) -> List<Mark> {
 
   var marks = List.filled(whole.entries.size, Mark.unmarked)
   for index in find_folders(whole, request.folders) { marks[index] = :leaving }
+
+  kept = request.keeps.map(path => whole.find(path) else fail Refusal.no_such_path(path))
+  for i, index in kept {
+    if marks[index] is :leaving { fail Refusal.contradicted(request.keeps[i]) }
+    marks[index] = :held_back
+  }
+
   marks
 }
 
@@ -55,4 +65,38 @@ fn find_folders(whole: Catalog, paths: [Text]) -> List<Size> {
     if whole.entries[index].kind is :file(_) { fail Refusal.no_such_folder(path) }
     index
   })
+}
+
+// Copying a file for the client would give away what another of its names holds back.
+fn refuse_leaks(whole: Catalog) {
+  proved require is_well_formed(whole)
+
+  nearest = whole.nearest_marks()
+  is_going = files_named(whole, nearest.map(mark => mark is :leaving))
+  held = first_listed(whole, (i, file) => nearest[i] is :held_back and is_going[file]) else return
+  other = first_listed(whole, (i, _) => {
+    nearest[i] is :leaving and whole.entries[i].kind == whole.entries[held].kind
+  }) else panic("the file has a name that's going")
+
+  fail Refusal.would_leak(whole.path(held), whole.path(other))
+}
+
+// Returns whether each file is named by one of the entries that are flagged.
+fn files_named(whole: Catalog, is_flagged: [Bool]) -> List<Bool> {
+  var is_named = List.filled(whole.files.size, false)
+  for i, entry in whole.entries {
+    if entry.kind is :file(file) and is_flagged[i] { is_named[file] = true }
+  }
+
+  is_named
+}
+
+// Returns the first of the files' names, in `list`'s order, whose entry and file pass the test.
+fn first_listed(whole: Catalog, is_wanted: fn(Size, u32) -> Bool) -> Size? {
+  var wanted = List<Size>()
+  for i, entry in whole.entries {
+    if entry.kind is :file(file) and is_wanted(i, file) { wanted.push(i) }
+  }
+
+  wanted.min_by(i => report.listing_line(whole, i))
 }

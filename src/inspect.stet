@@ -1,7 +1,6 @@
 // The commands that only read a volume.
 import crc
 import io
-import printf
 import ./catalog { File }
 import ./damage { Damage }
 import ./layout { block_size }
@@ -10,18 +9,11 @@ import ./refusal { Refusal }
 import ./report
 import ./volume { Volume }
 
-// Returns every path in order: a folder with a slash after it, and a file with its size.
+// Returns every path, in order.
 pub fn listing(source: Volume) -> Text {
   contents = source.read_catalog()
   var lines = List<Text>()
-  for index in 1..contents.entries.size {
-    path = printf.replace_control_chars(contents.path(index))
-    lines.push(match contents.entries[index].kind {
-      :file(file) => "{path}\t{contents.files[file].size}\n"
-      :folder => "{path}/\n"
-    })
-  }
-
+  for index in 1..contents.entries.size { lines.push(report.listing_line(contents, index)) }
   lines.sort()
   lines.join("")
 }

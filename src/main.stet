@@ -25,8 +25,8 @@ type Command =
   | check(image: cli.File)                               // verify every volume in an image
 
 // An empty path would lead to the root, so an unset shell variable would give everything away.
-type Folder = Text where not it.is_empty(), "can't be empty"
-type Folders = List<Folder> where it.size > 0
+type VolumePath = Text where not it.is_empty(), "can't be empty"
+type Folders = List<VolumePath> where it.size > 0
 type VolumeNumber = Int where it >= 1, "starts at 1"
 
 data Choice {
@@ -36,6 +36,7 @@ data Choice {
 data Splitting {
   volume: VolumeNumber = 1,  // which of the image's volumes
   moves: Bool,               // list the blocks that move
+  keep: List<VolumePath>,    // hold back a file or folder
 }
 
 data Shape {
@@ -45,8 +46,10 @@ data Shape {
 
 Command is cli.Cli
 Choice is cli.Cli { volume as "--volume N" }
-Splitting is cli.Cli { volume as "--volume N" }
+Splitting is cli.Cli { volume as "--volume N", keep as "--keep PATH" }
 Shape is cli.Cli { free as "--free BLOCKS", scatter as "--scatter SEED" }
+
+fn Splitting.request(self, folders: Folders) -> Request { Request { folders, keeps: @keep } }
 
 // The locks keep other runs from seeing a split halfway.
 fn open_to_read(path: Path) -> io.File {
@@ -97,14 +100,14 @@ fn run(command: Command) {
     :split(path, folders, options) => {
       image = open_to_edit(path.path())
       var target = volume.find(image, options.volume)
-      planned = split.split(edit target, Request { folders })
+      planned = split.split(edit target, options.request(folders))
       report_finished(image, report.of_split(options.volume, target.start, planned, options.moves))
     }
     :resume(path) => resume_all(open_to_edit(path.path()))
     :plan(path, folders, options) => {
       image = open_to_read(path.path())
       source = volume.find(image, options.volume)
-      whole = handover.mark(source.read_catalog(), Request { folders })
+      whole = handover.mark(source.read_catalog(), options.request(folders))
       padding.check(source, whole)
       planned = plan.make(source.header, whole)
       unlock_and_print(image, report.of_split(options.volume, source.start, planned, options.moves))

@@ -7,6 +7,9 @@ pub type Refusal =
   | no_such_volume(number: Int)
   | no_such_file(path: Text)
   | no_such_folder(path: Text)
+  | no_such_path(path: Text)
+  | contradicted(path: Text)
+  | would_leak(path: Text, other: Text)
   | wrong_contents(path: Text)
   | wrong_padding(path: Text)
   | damaged_image
@@ -22,6 +25,9 @@ pub fn Refusal.message(self) -> Text {
     :no_such_volume(number) => "the image has no volume {number}"
     :no_such_file(path) => "the volume has no file {path}"
     :no_such_folder(path) => "the volume has no folder {path}"
+    :no_such_path(path) => "the volume has no file or folder {path}"
+    :contradicted(path) => "{path} is both handed over and held back"
+    :would_leak(path, other) => "{path} is held back, but the client would get it as {other}"
     :wrong_contents(path) => "the contents of {path} don't match their checksum"
     :wrong_padding(path) => {
       "the volume is damaged: the last block of {path} isn't padded with zeros"

@@ -12,6 +12,15 @@ pub fn of_volume(start: Size, head: Header, contents: Catalog) -> Text {
   "{block_range(start, head.blocks)}, {files} in {used.with_noun("block", "blocks")}, {free} free"
 }
 
+// A folder has a slash after it, and a file has its size. A listing is these lines, sorted.
+pub fn listing_line(contents: Catalog, index: Size) -> Text {
+  path = printf.replace_control_chars(contents.path(index))
+  match contents.entries[index].kind {
+    :file(file) => "{path}\t{contents.files[file].size}\n"
+    :folder => "{path}/\n"
+  }
+}
+
 // Returns a line for every name of each file that's flagged, shown and ordered as in a listing.
 pub fn of_files(label: Str, contents: Catalog, is_flagged: [Bool]) -> List<Text> {
   claim result.size

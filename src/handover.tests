@@ -1,0 +1,133 @@
+// Holds things back with the real command.
+import file_details
+import io
+import system
+import server/scenarios { CommandResult, main_host, read_file_bytes, run_command, write_file }
+import ./main as program
+
+// Makes an image of the files, each of which is its contents and then its names.
+fn with_image(files: [List<Text>], free: Int, scene: fn()) {
+  scenarios.run(program.main, autostart: false, () => {
+    for file in files {
+      first = file[1]
+      for name in file[1..] { write_file("tree{name}", file[0]) }
+      main_host().run_function(() => {
+        for name in file[2..] {
+          io.remove(system.any_path("tree{name}"))
+          file_details.make_hard_link(system.any_path("tree{first}"), system.any_path("tree{name}"))
+        }
+      })
+    }
+
+    expect run_command("create image tree --free {free}") == CommandResult {}
+    scene()
+  })
+}
+
+const acme: List<List<Text>> = [
+  ["TOKEN=1\n", "/acme/.env"],
+  ["orders\n", "/acme/orders"],
+  ["forty percent\n", "/acme/internal/margins"],
+  ["report\n", "/acme/internal/final/report"],
+  ["key\n", "/acme/keys/site.pem"],
+  ["about the key\n", "/acme/site.pem.txt"],
+  ["pay\n", "/office/payroll"],
+  ["mail key\n", "/office/mail.pem"],
+]
+
+const linked: List<List<Text>> = [
+  ["orders\n", "/clients/acme/orders"],
+  ["pay\n", "/office/payroll"],
+  ["a logo\n", "/office/logo", "/clients/acme/logo"],
+]
+
+// Both `plan` and `split` have to end this way, and change nothing.
+fn expect_stopped(arguments: Str, exit_code: u8, message: Str) {
+  before = read_file_bytes("image")
+  for command in ["plan", "split"] {
+    result = run_command("{command} image {arguments}")
+    expect result.exit_code == exit_code and result.stdout == ""
+    expect result.stderr == "volsplit: {message}\n"
+  }
+
+  expect read_file_bytes("image") == before
+}
+
+fn listed(number: Int) -> Text {
+  lines =
+    run_command("list image --volume {number}").stdout.lines().map(line => copy line.cut('\t').0)
+  lines.join(" ")
+}
+
+test "the nearest instruction decides a path, whatever the order of the arguments" with scenarios {
+  arguments = each(
+    "/acme /acme/internal/final --keep /acme/internal --keep /acme/keys/site.pem --keep /office",
+    "--keep acme//keys/site.pem /acme/internal/final --keep ./acme/internal/ /acme --keep acme/internal",
+    "/acme/internal/final /acme --keep / --keep /acme/internal --keep /acme/keys/site.pem",
+  )
+
+  with_image(acme, 6, () => {
+    expect run_command("split image {arguments}").exit_code == 0
+    expect listed(1)
+      == "/acme/ /acme/internal/ /acme/internal/margins /acme/keys/ "
+        + "/acme/keys/site.pem /office/ /office/mail.pem /office/payroll"
+    expect listed(2)
+      == "/acme/ /acme/.env /acme/internal/ /acme/internal/final/ "
+        + "/acme/internal/final/report /acme/keys/ /acme/orders /acme/site.pem.txt"
+    expect run_command("cat image /acme/internal/margins").stdout == "forty percent\n"
+    expect run_command("check image").exit_code == 0
+  })
+}
+
+test "a --keep that names nothing is refused" with scenarios {
+  with_image(acme, 6, () => {
+    for path in ["/acme/interal", "/acme/../acme/.env", "/acme/keys/..", "acme/.env/x", "/acme/*"] {
+      expect_stopped("/acme --keep {path}", 1, "the volume has no file or folder {path}")
+    }
+
+    expect_stopped("/acme --keep ''", 2, "--keep: can't be empty (see --help)")
+  })
+}
+
+test "so is one that's also a FOLDER" with scenarios {
+  with_image(acme, 6, () => {
+    message = "is both handed over and held back"
+    expect_stopped("/acme /acme/keys --keep acme/keys/", 1, "acme/keys/ {message}")
+    expect_stopped("/ --keep .", 1, ". {message}")
+  })
+}
+
+test "a held-back file isn't copied to the client under another name" with scenarios {
+  with_image(linked, 6, () => {
+    for path in ["/office", "/office/logo", "/"] {
+      expect_stopped(
+        "/clients/acme --keep {path}",
+        1,
+        "/office/logo is held back, but the client would get it as /clients/acme/logo",
+      )
+    }
+
+    copied = run_command("plan image /clients/acme")
+    expect copied.stdout.contains("Files with names on both sides: 1\n")
+    expect run_command("split image /clients/acme --keep /office/payroll") == copied
+  })
+}
+
+// The catalog has its shallowest names first, and a listing shows a control character as U+FFFD.
+test "of several such names, the first in list's order are given" with scenarios {
+  files: List<List<Text>> = [
+    ["1", "/mine/z", "/theirs/a"],
+    ["2", "/mine/\u{1}", "/theirs/b"],
+    ["3", "/mine/y", "/mine/deep/x", "/copy", "/theirs/z", "/theirs/\u{1}", "/theirs/sub/y"],
+  ]
+
+  with_image(
+    files,
+    9,
+    () => expect_stopped(
+      "/theirs --keep /mine",
+      1,
+      "/mine/deep/x is held back, but the client would get it as /theirs/sub/y",
+    ),
+  )
+}
