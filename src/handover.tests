@@ -131,3 +131,32 @@ test "of several such names, the first in list's order are given" with scenarios
     ),
   )
 }
+
+// Returns the report's lines from its `Held back` on.
+fn held_back(command: Str) -> List<Text> {
+  result = run_command(command)
+  expect result.exit_code == 0
+  lines = result.stdout.lines()
+  start = lines.find_where(line => line.starts_with("Held back")) else lines.size
+  lines[start..].map(line => copy line)
+}
+
+test "the report ends with each path that stays although its folder goes" with scenarios {
+  with_image(acme, 6, () => {
+    expect held_back("plan image /acme --keep /office") == []
+    expect held_back("plan image / --keep /office --keep /office/payroll --moves")
+      == ["Held back: 1", "  /office/"]
+    expect held_back(
+      "split image /acme /acme/internal/final --keep /acme/internal/final/report --keep /acme/internal"
+    ) == ["Held back: 2", "  /acme/internal/", "  /acme/internal/final/report"]
+  })
+}
+
+test "those paths are shown and ordered as list does it" with scenarios {
+  names: List<Text> = ["/c/\u{1}", "/c/a/x", "/c/a.b", "/c/a0", "/c/b", "/c/b c", "/c/ab/x"]
+  with_image(names.map(name => ["", name]), 4, () => {
+    keeps = "--keep /c/\u{1} --keep /c/a --keep /c/a.b --keep /c/a0 --keep /c/b --keep '/c/b c'"
+    expect held_back("plan image /c {keeps} --keep /c/ab/x")[1..].map(line => copy line.trim())
+      == ["/c/a.b", "/c/a/", "/c/a0", "/c/ab/x", "/c/b", "/c/b c", "/c/\u{fffd}"]
+  })
+}

@@ -21,6 +21,7 @@ pub data Plan {
   displaced: Size,    // the client's blocks that lay where its headers and tables go
   copied: Size,       // the blocks of files that have names on both sides
   shared: List<SharedFile>,
+  held_back: List<Text>,  // the paths that stay although their folders go
 }
 
 // These are written from FORMAT.md. The kept half goes on using the old volume's slots, and the
@@ -98,7 +99,7 @@ pub fn make(head: Header, whole: Catalog) -> Plan {
   division = sides.divide(whole, head.blocks)
   client_load = catalog_format.load(division.client)
   chosen = choose_boundary(head, division, client_load)
-  Division { kept, client, owners, shared } = take division
+  Division { kept, client, owners, shared, held_back } = take division
   client_blocks = head.blocks - chosen.at
   client_slot_blocks = client_load.slot_blocks(client_blocks)
   client_data_start = layout.data_start(client_slot_blocks)
@@ -131,6 +132,7 @@ pub fn make(head: Header, whole: Catalog) -> Plan {
     displaced: owners[chosen.at..areas.client_start].count(owner => owner.is_client),
     copied: owners.count(owner => owner is :both),
     shared,
+    held_back,
   }
 }
 

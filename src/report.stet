@@ -64,6 +64,7 @@ pub fn of_split(number: Int, start: Size, split: Plan, lists_moves: Bool) -> Tex
     }
   }
 
+  if not split.held_back.is_empty() { add_held_back(edit text, split.held_back) }
   text
 }
 
@@ -80,6 +81,14 @@ pub fn of_nothing_to_finish(volumes: Int) -> Text {
     If a split was interrupted before it began, run it again.
 
     """
+}
+
+// The paths are shown and ordered as in a listing.
+fn add_held_back(edit text: Text, paths: [Text]) {
+  var lines = paths.map(path => printf.replace_control_chars(path))
+  lines.sort()
+  text.add("Held back: {lines.size}\n")
+  for line in lines { text.add("  {line}\n") }
 }
 
 // Adds a line for each run of blocks that moved together.

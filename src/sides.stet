@@ -28,7 +28,13 @@ fn Owner.with_side(self, is_client: Bool) -> Owner {
 pub data SharedFile { kept_paths: List<Text> = [], client_paths: List<Text> = [] }
 
 // The two catalogs still have the whole volume's block numbers. owners has an item for each block.
-pub data Division { kept: Catalog, client: Catalog, owners: List<Owner>, shared: List<SharedFile> }
+pub data Division {
+  kept: Catalog,
+  client: Catalog,
+  owners: List<Owner>,
+  shared: List<SharedFile>,
+  held_back: List<Text>,
+}
 
 pub spec fn is_assigned_to_client(whole: Catalog, index: Int) -> Bool {
   catalog.nearest_mark(whole.entries, index) is :leaving
@@ -96,7 +102,8 @@ pub fn divide(whole: Catalog, volume_blocks: Size) -> Division {
   owners = assign_blocks(whole.files, file_owners, volume_blocks)
   kept = half_for(whole, is_client, false)
   client = half_for(whole, is_client, true)
-  Division { kept, client, owners, shared: shared_files(whole, is_client, file_owners) }
+  shared = shared_files(whole, is_client, file_owners)
+  Division { kept, client, owners, shared, held_back: held_back_paths(whole, is_client) }
 }
 
 fn assign_files(whole: Catalog, is_client: [Bool]) -> List<Owner> {
@@ -160,4 +167,15 @@ fn shared_files(whole: Catalog, is_client: [Bool], file_owners: [Owner]) -> List
   }
 
   by_file.values()
+}
+
+// Returns each path that stays although the folder it's in goes. A folder has a slash after it.
+fn held_back_paths(whole: Catalog, is_client: [Bool]) -> List<Text> {
+  var paths = List<Text>()
+  for i, entry in whole.entries {
+    if is_client[i] or not is_client[entry.parent] { continue }
+    paths.push(if entry.kind is :folder { "{whole.path(i)}/" } else { whole.path(i) })
+  }
+
+  paths
 }
