@@ -1,10 +1,11 @@
 // Turns what a split was asked for into marks on the catalog, which are all that the plan goes by.
 import ./catalog { Catalog, Entry, Mark, is_tree, is_well_formed, names_in, names_to }
+import ./pattern { Pattern }
 import ./refusal { Refusal }
 import ./report
 
 // The paths are as they were given.
-pub data Request { folders: List<Text>, keeps: List<Text> = [] }
+pub data Request { folders: List<Text>, keeps: List<Text> = [], patterns: List<Pattern> = [] }
 
 pub spec fn is_at(entries: [Entry], index: Int, path: Str) -> Bool {
   names_to(entries, index) == names_in(path.parts('/'))
@@ -13,7 +14,13 @@ pub spec fn is_at(entries: [Entry], index: Int, path: Str) -> Bool {
 // What the request says of this very path.
 pub spec fn own_instruction(entries: [Entry], request: Request, index: Int) -> Mark {
   if any path in request.folders { is_at(entries, index, path) } { return :leaving }
-  if any path in request.keeps { is_at(entries, index, path) } { :held_back } else { :unmarked }
+  if any path in request.keeps { is_at(entries, index, path) } { return :held_back }
+  if is_matched(entries, index, request.patterns) { :held_back } else { :unmarked }
+}
+
+// The root has no name to match.
+pub spec fn is_matched(entries: [Entry], index: Int, patterns: [Pattern]) -> Bool {
+  0 < index < entries.size and any pattern in patterns { pattern.matches(entries[index].name) }
 }
 
 pub fn mark(take whole: Catalog, request: Request) -> Catalog {
@@ -44,6 +51,13 @@ fn read_instructions(whole: Catalog, request: Request) -> List<Mark> {
   for i, index in kept {
     if marks[index] is :leaving { fail Refusal.contradicted(request.keeps[i]) }
     marks[index] = :held_back
+  }
+
+  for i in 1..marks.size {
+    name = whole.entries[i].name
+    if marks[i] is :unmarked and request.patterns.any(pattern => pattern.matches(name)) {
+      marks[i] = :held_back
+    }
   }
 
   marks

@@ -160,3 +160,91 @@ test "those paths are shown and ordered as list does it" with scenarios {
       == ["/c/a.b", "/c/a/", "/c/a0", "/c/ab/x", "/c/b", "/c/b c", "/c/\u{fffd}"]
   })
 }
+
+fn printed(stdout: Str) -> CommandResult { CommandResult { stdout } }
+
+test "a pattern may match nothing, and never holds back a FOLDER itself" with scenarios {
+  with_image(acme, 6, () => {
+    expect run_command("plan image /acme --keep /office --keep-name *.PEM --keep-name acme")
+      == printed("""
+        Boundary: block 6
+        Volume 1 (kept): blocks 0-5, 2 files in 2 blocks, 0 free
+        Volume 2 (client): blocks 6-17, 6 files in 6 blocks, 2 free
+        Blocks moved: 8
+          from the wrong side: 4
+          out of the way of the client's tables: 4
+          copied for files with names on both sides: 0
+        Files with names on both sides: 0
+
+        """)
+
+    expect run_command("split image /acme/internal/final --keep-name *").exit_code == 0
+    expect listed(2) == "/acme/ /acme/internal/ /acme/internal/final/"
+  })
+}
+
+test "paths and patterns are held back together" with scenarios {
+  with_image(acme, 6, () => {
+    keeps = "--keep /acme/internal --keep-name *.pem --keep /acme/.env"
+    expect run_command("split image /acme /acme/internal/final {keeps}") == printed("""
+      Boundary: block 9
+      Volume 1 (kept): blocks 0-8, 5 files in 5 blocks, 0 free
+      Volume 2 (client): blocks 9-17, 3 files in 3 blocks, 2 free
+      Blocks moved: 5
+        from the wrong side: 4
+        out of the way of the client's tables: 1
+        copied for files with names on both sides: 0
+      Files with names on both sides: 0
+      Held back: 3
+        /acme/.env
+        /acme/internal/
+        /acme/keys/site.pem
+
+      """)
+    expect run_command("list image") == printed("""
+      /acme/
+      /acme/.env\t8
+      /acme/internal/
+      /acme/internal/margins\t14
+      /acme/keys/
+      /acme/keys/site.pem\t4
+      /office/
+      /office/mail.pem\t9
+      /office/payroll\t4
+
+      """)
+    expect run_command("list image --volume 2") == printed("""
+      /acme/
+      /acme/internal/
+      /acme/internal/final/
+      /acme/internal/final/report\t7
+      /acme/keys/
+      /acme/orders\t7
+      /acme/site.pem.txt\t14
+
+      """)
+  })
+}
+
+test "a pattern holds back what it matches outside every FOLDER too" with scenarios {
+  with_image(
+    linked,
+    6,
+    () => expect_stopped(
+      "/clients/acme --keep-name off*",
+      1,
+      "/office/logo is held back, but the client would get it as /clients/acme/logo",
+    ),
+  )
+}
+
+test "a pattern that's empty or has a slash is a wrong command line" with scenarios {
+  with_image(acme, 6, () => {
+    expect_stopped("/acme --keep-name ''", 2, "--keep-name: can't be empty (see --help)")
+    expect_stopped(
+      "/acme --keep-name keys/*",
+      2,
+      "--keep-name: is for one name, so it can't have a slash (see --help)",
+    )
+  })
+}

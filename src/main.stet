@@ -8,6 +8,7 @@ import ./handover { Request }
 import ./inspect
 import ./layout { BlockCount }
 import ./padding
+import ./pattern { Pattern }
 import ./plan
 import ./refusal { Refusal }
 import ./report
@@ -27,6 +28,11 @@ type Command =
 // An empty path would lead to the root, so an unset shell variable would give everything away.
 type VolumePath = Text where not it.is_empty(), "can't be empty"
 type Folders = List<VolumePath> where it.size > 0
+
+type NamePattern = Text
+  where not it.is_empty(), "can't be empty",
+    not it.has('/'), "is for one name, so it can't have a slash"
+
 type VolumeNumber = Int where it >= 1, "starts at 1"
 
 data Choice {
@@ -37,6 +43,8 @@ data Splitting {
   volume: VolumeNumber = 1,  // which of the image's volumes
   moves: Bool,               // list the blocks that move
   keep: List<VolumePath>,    // hold back a file or folder
+  // hold back every name that matches, where * is any run of characters
+  keep_name: List<NamePattern>,
 }
 
 data Shape {
@@ -46,10 +54,16 @@ data Shape {
 
 Command is cli.Cli
 Choice is cli.Cli { volume as "--volume N" }
-Splitting is cli.Cli { volume as "--volume N", keep as "--keep PATH" }
+
+Splitting is cli.Cli {
+  volume as "--volume N", keep as "--keep PATH", keep_name as "--keep-name PATTERN"
+}
+
 Shape is cli.Cli { free as "--free BLOCKS", scatter as "--scatter SEED" }
 
-fn Splitting.request(self, folders: Folders) -> Request { Request { folders, keeps: @keep } }
+fn Splitting.request(self, folders: Folders) -> Request {
+  Request { folders, keeps: @keep, patterns: @keep_name.map(text => Pattern(text)) }
+}
 
 // The locks keep other runs from seeing a split halfway.
 fn open_to_read(path: Path) -> io.File {
