@@ -4,8 +4,16 @@ import ./pattern { Pattern }
 import ./refusal { Refusal }
 import ./report
 
+// What's done with a file that would have names on both sides.
+pub type Sharing = copy | keep
+
 // The paths are as they were given.
-pub data Request { folders: List<Text>, keeps: List<Text> = [], patterns: List<Pattern> = [] }
+pub data Request {
+  folders: List<Text>,
+  keeps: List<Text> = [],
+  patterns: List<Pattern> = [],
+  sharing: Sharing = :copy,
+}
 
 pub spec fn is_at(entries: [Entry], index: Int, path: Str) -> Bool {
   names_to(entries, index) == names_in(path.parts('/'))
@@ -23,6 +31,39 @@ pub spec fn is_matched(entries: [Entry], index: Int, patterns: [Pattern]) -> Boo
   0 < index < entries.size and any pattern in patterns { pattern.matches(entries[index].name) }
 }
 
+pub spec fn nearest_instruction(entries: [Entry], request: Request, index: Int) -> Mark {
+  decreases max(index, 0)
+
+  own = own_instruction(entries, request, index)
+  if own is :unmarked and catalog.has_parent(entries, index) {
+    nearest_instruction(entries, request, entries[index].parent)
+  } else {
+    own
+  }
+}
+
+// Where a path ends up, by its nearest instruction or by `--shared keep`.
+pub spec fn outcome(entries: [Entry], request: Request, index: Int) -> Mark {
+  told = nearest_instruction(entries, request, index)
+  has_name_that_stays = any other in 0..entries.size {
+    name_one_file(entries, index, other)
+      and nearest_instruction(entries, request, other) is not :leaving
+  }
+
+  if told is :leaving and request.sharing is :keep and has_name_that_stays {
+    :held_back
+  } else {
+    told
+  }
+}
+
+pub spec fn name_one_file(entries: [Entry], first: Int, second: Int) -> Bool {
+  0 <= first < entries.size
+    and 0 <= second < entries.size
+    and entries[first].kind is :file(_)
+    and entries[first].kind == entries[second].kind
+}
+
 pub fn mark(take whole: Catalog, request: Request) -> Catalog {
   proved require is_well_formed(whole)
   claim if succeeds {
@@ -30,14 +71,18 @@ pub fn mark(take whole: Catalog, request: Request) -> Catalog {
   }
 
   claim if succeeds {
-    every i, entry in result.entries {
-      entry.mark == own_instruction((old whole).entries, request, i)
+    every i in 0..result.entries.size {
+      catalog.nearest_mark(result.entries, i) == outcome((old whole).entries, request, i)
     }
   }
 
   marks = read_instructions(whole, request)
   whole.set_marks(marks)
-  refuse_leaks(whole)
+  match request.sharing {
+    :copy => refuse_leaks(whole)
+    :keep => hold_back_shared(edit whole)
+  }
+
   whole
 }
 
@@ -93,6 +138,19 @@ fn refuse_leaks(whole: Catalog) {
   }) else panic("the file has a name that's going")
 
   fail Refusal.would_leak(whole.path(held), whole.path(other))
+}
+
+// Holds back the client's names of each file that has a name that's staying.
+fn hold_back_shared(edit whole: Catalog) {
+  proved require is_well_formed(whole)
+
+  nearest = whole.nearest_marks()
+  is_staying = files_named(whole, nearest.map(mark => mark is not :leaving))
+  for i, edit entry in whole.entries {
+    if entry.kind is :file(file) and nearest[i] is :leaving and is_staying[file] {
+      entry.mark = :held_back
+    }
+  }
 }
 
 // Returns whether each file is named by one of the entries that are flagged.

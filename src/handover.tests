@@ -165,7 +165,9 @@ fn printed(stdout: Str) -> CommandResult { CommandResult { stdout } }
 
 test "a pattern may match nothing, and never holds back a FOLDER itself" with scenarios {
   with_image(acme, 6, () => {
-    expect run_command("plan image /acme --keep /office --keep-name *.PEM --keep-name acme")
+    expect run_command(
+      "plan image /acme --keep /office --keep-name *.PEM --keep-name acme --shared keep"
+    )
       == printed("""
         Boundary: block 6
         Volume 1 (kept): blocks 0-5, 2 files in 2 blocks, 0 free
@@ -246,5 +248,58 @@ test "a pattern that's empty or has a slash is a wrong command line" with scenar
       2,
       "--keep-name: is for one name, so it can't have a slash (see --help)",
     )
+  })
+}
+
+test "--shared keep holds back the client's names of a shared file, and copies nothing"
+    with scenarios {
+  with_image(linked, 4, () => {
+    expect_stopped(
+      "/clients/acme --shared copy",
+      1,
+      "the halves don't both fit: they need 1 more block",
+    )
+    report =
+      run_command("split image /clients/acme --shared keep {each("", "--keep /office")}").stdout
+    expect report.contains("(kept): blocks 0-5, 2 files in 2 blocks, 0 free\n")
+    expect report.ends_with("""
+        copied for files with names on both sides: 0
+      Files with names on both sides: 0
+      Held back: 1
+        /clients/acme/logo
+
+      """)
+    expect listed(1)
+      == "/clients/ /clients/acme/ /clients/acme/logo /office/ /office/logo /office/payroll"
+    expect listed(2) == "/clients/ /clients/acme/ /clients/acme/orders"
+  })
+}
+
+test "it leaves alone a file whose names all go" with scenarios {
+  with_image(linked, 4, () => {
+    expect held_back("plan image /clients /office --shared keep") == []
+  })
+}
+
+test "--shared is copy or keep" with scenarios {
+  with_image(linked, 6, () => {
+    expect run_command("plan image /clients --shared copy") == run_command("plan image /clients")
+    expect_stopped(
+      "/clients --shared {each("Keep", "move", "''")}",
+      2,
+      "--shared has to be one of copy, keep (see --help)",
+    )
+    expect_stopped(
+      "/clients --shared keep --shared copy",
+      2,
+      "--shared: can't be both (see --help)",
+    )
+  })
+}
+
+test "resume takes no options" with scenarios {
+  with_image(linked, 6, () => {
+    option = each("--keep /office", "--keep-name logo", "--shared keep")
+    expect run_command("resume image {option}").exit_code == 2
   })
 }

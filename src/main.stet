@@ -4,7 +4,7 @@ import io
 import system
 import ./create
 import ./damage { Damage }
-import ./handover { Request }
+import ./handover { Request, Sharing }
 import ./inspect
 import ./layout { BlockCount }
 import ./padding
@@ -33,6 +33,8 @@ type NamePattern = Text
   where not it.is_empty(), "can't be empty",
     not it.has('/'), "is for one name, so it can't have a slash"
 
+// The order of arguments doesn't matter, so the last of two can't win.
+type Sharings = List<Sharing> where not (it.has(:copy) and it.has(:keep)), "can't be both"
 type VolumeNumber = Int where it >= 1, "starts at 1"
 
 data Choice {
@@ -40,11 +42,11 @@ data Choice {
 }
 
 data Splitting {
-  volume: VolumeNumber = 1,  // which of the image's volumes
-  moves: Bool,               // list the blocks that move
-  keep: List<VolumePath>,    // hold back a file or folder
-  // hold back every name that matches, where * is any run of characters
-  keep_name: List<NamePattern>,
+  volume: VolumeNumber = 1,      // which of the image's volumes
+  moves: Bool,                   // list the blocks that move
+  keep: List<VolumePath>,        // hold back a file or folder
+  keep_name: List<NamePattern>,  // hold back each name that matches, where * stands for anything
+  shared: Sharings,              // what to do with a file on both sides (copy by default)
 }
 
 data Shape {
@@ -56,13 +58,21 @@ Command is cli.Cli
 Choice is cli.Cli { volume as "--volume N" }
 
 Splitting is cli.Cli {
-  volume as "--volume N", keep as "--keep PATH", keep_name as "--keep-name PATTERN"
+  volume as "--volume N",
+  keep as "--keep PATH",
+  keep_name as "--keep-name PATTERN",
+  shared as "--shared"
 }
 
 Shape is cli.Cli { free as "--free BLOCKS", scatter as "--scatter SEED" }
 
 fn Splitting.request(self, folders: Folders) -> Request {
-  Request { folders, keeps: @keep, patterns: @keep_name.map(text => Pattern(text)) }
+  Request {
+    folders,
+    keeps: @keep,
+    patterns: @keep_name.map(text => Pattern(text)),
+    sharing: @shared.first() else :copy,
+  }
 }
 
 // The locks keep other runs from seeing a split halfway.
