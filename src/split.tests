@@ -1,6 +1,6 @@
 // Splits generated volumes with the real command, and compares all of the outcome with a model that
-// is written from SPEC.md and FORMAT.md. Each block's contents say whose it is, so the model finds
-// blocks in an image without reading its tables.
+// is written from SPEC.md, README.md and FORMAT.md. Each block's contents say whose it is, so the
+// model finds blocks in an image without reading its tables.
 import codec
 import crc
 import random
@@ -21,7 +21,10 @@ data ModelFile { paths: List<Text>, contents: Text }
 // How the volume is laid out. With neighbors, it's the second of its image's three.
 data Shape { extra_slot_blocks: Size = 0, slot: header.Slot = 0, has_neighbors: Bool = false }
 
-data Model { files: List<ModelFile>, chosen: List<Text>, shape: Shape }
+// The options that hold things back. Each pattern has at most one star.
+data Holds { keeps: List<Text> = [], patterns: List<Text> = [], keeps_shared: Bool = false }
+
+data Model { files: List<ModelFile>, chosen: List<Text>, shape: Shape, holds: Holds = Holds {} }
 
 const label_size = "name-0-0".size  // A long name repeats its label.
 
@@ -54,8 +57,69 @@ fn generate(edit rng: random.Rng) -> Model {
   Model { files, chosen, shape }
 }
 
+fn Model.paths(self) -> List<Text> { folders + @files.flat_map(file => file.paths) }
+
+const patterns: List<Text> = ["name-1*", "name-2-0", "*-1", "*-0", "a*", "b", "*c", "*", "Name*"]
+
+// No path is both handed over and held back.
+fn Model.hold_things_back(edit self, edit rng: random.Rng) {
+  if rng.chance(0.5) {
+    @chosen.push(if rng.chance(0.3) { "/" } else { "/a" })
+  }
+
+  for path in @paths() + ["/"] {
+    if rng.chance(0.15) and not @chosen.has(path) { @holds.keeps.push(path) }
+  }
+
+  for _ in 0..rng.below(3) { @holds.patterns.push(patterns[rng.below(patterns.size)]) }
+  @holds.keeps_shared = rng.chance(0.5)
+}
+
+fn is_match(pattern: Str, name: Str) -> Bool {
+  (start, some(end)) = pattern.cut('*') else return name == pattern
+  name.strip_prefix(start) is some(rest) and rest.ends_with(end)
+}
+
+fn folder_of(path: Str) -> Str {
+  folder = path.cut_last('/').0
+  if folder == "" { "/" } else { folder }
+}
+
+type Instruction = hand_over | hold_back | nothing
+
+fn Model.nearest_instruction(self, path: Str) -> Instruction {
+  if @chosen.has(path) { return :hand_over }
+  if @holds.keeps.has(path) { return :hold_back }
+  if path == "/" { return :nothing }
+  if @holds.patterns.any(pattern => is_match(pattern, name_in(path))) { return :hold_back }
+  @nearest_instruction(folder_of(path))
+}
+
 fn Model.is_client(self, path: Str) -> Bool {
-  @chosen.any(folder => path == folder or path.starts_with("{folder}/"))
+  if @holds.keeps_shared and @files.first_where(file => file.paths.has(path)) is some(file) {
+    return file.paths.all(name => @nearest_instruction(name) is :hand_over)
+  }
+
+  @nearest_instruction(path) is :hand_over
+}
+
+// Returns the first held-back name of a file that the client would get, and the client's first.
+fn Model.first_leak(self) -> (Text, Text)? {
+  var leaks = List<(Text, Text)>()
+  for file in @files {
+    for path in file.paths.filter(path => @nearest_instruction(path) is :hold_back) {
+      for other in file.paths.filter(other => @is_client(other)) { leaks.push((path, other)) }
+    }
+  }
+
+  leaks.sorted().first()
+}
+
+fn Model.held_back_section(self) -> List<Text> {
+  paths = @paths().filter(path => not @is_client(path) and @is_client(folder_of(path)))
+  if paths.is_empty() { return [] }
+  lines = paths.map(path => if folders.has(path) { "  {path}/" } else { "  {path}" })
+  ["Held back: {paths.size}"] + lines.sorted()
 }
 
 fn Model.is_on(self, file: ModelFile, client: Bool) -> Bool {
@@ -67,10 +131,8 @@ fn Model.blocks_on(self, client: Bool) -> Int {
 }
 
 fn Model.folders_on(self, client: Bool) -> List<Text> {
-  folders.filter(folder => {
-    leads_to_client = @chosen.any(chosen => chosen.starts_with("{folder}/"))
-    @is_client(folder) == client or leads_to_client and client
-  })
+  own = @paths().filter(path => @is_client(path) == client)
+  folders.filter(folder => own.any(path => path == folder or path.starts_with("{folder}/")))
 }
 
 fn name_in(path: Str) -> Str { path.cut_last('/').1 else "" }
@@ -86,8 +148,7 @@ fn smallest_slot(files: [ModelFile], paths: [Text], volume_blocks: Int) -> Int {
 const most_blocks = 200
 
 fn Model.slot_blocks(self) -> Int {
-  paths = folders + @files.flat_map(file => file.paths)
-  smallest_slot(@files, paths, most_blocks) + @shape.extra_slot_blocks
+  smallest_slot(@files, @paths(), most_blocks) + @shape.extra_slot_blocks
 }
 
 // Returns the blocks that a half of this size needs for its headers and slots.
@@ -124,7 +185,14 @@ fn Model.volume_option(self) -> Str {
   if @shape.has_neighbors { "--volume 2" } else { "" }
 }
 
-fn Model.split_command(self) -> Text { "split image {@chosen.join(" ")} {@volume_option()}" }
+fn Model.arguments(self) -> Text {
+  var words = @chosen + @holds.keeps.map(path => "--keep {path}")
+  for pattern in @holds.patterns { words.push("--keep-name {pattern}") }
+  if @holds.keeps_shared { words.push("--shared keep") }
+  "image {words.join(" ")} {@volume_option()}"
+}
+
+fn Model.split_command(self) -> Text { "split {@arguments()}" }
 
 // Makes an image from a picture of the volume's data blocks, and returns that volume. A digit is
 // the next block of that file, and a dot is a free block.
@@ -251,7 +319,8 @@ fn Model.check_split(self, at: Int) {
 
 test "a split agrees with the model" (seed: u64) with scenarios {
   var rng = random.new(seed)
-  model = generate(edit rng)
+  var model = generate(edit rng)
+  if each(false, true) { model.hold_things_back(edit rng) }
   shared = model.files.filter(file => model.is_on(file, false) and model.is_on(file, true))
   copied = shared.sum(file => file.contents.size.ceil_div(4096))
   spare = [-1, 0, 0, 0, 1, 2, 5, 20][rng.below(8)]
@@ -259,6 +328,12 @@ test "a split agrees with the model" (seed: u64) with scenarios {
   scenarios.run(program.main, autostart: false, () => {
     before = model.make_image(picture)
     result = run_command(model.split_command())
+    if model.first_leak() is some((path, other)) {
+      stderr = "volsplit: {path} is held back, but the client would get it as {other}\n"
+      expect result == CommandResult { exit_code: 1, stderr } and model.read_volume() == before
+      return
+    }
+
     (misplaced, at) = model.best_boundary(before) else {
       expect result.stderr.contains("need 1 more block") and model.read_volume() == before
       return
@@ -279,6 +354,8 @@ test "a split agrees with the model" (seed: u64) with scenarios {
     expect lines[4].ends_with(": {misplaced}") and lines[6].ends_with(": {copied}")
     expect lines[5].ends_with(": {arrivals - misplaced - copied}")
     expect lines[7].ends_with(": {shared.size}")
+    section = lines[8 + shared.sum(file => 1 + file.paths.size)..]
+    expect section.map(line => copy line) == model.held_back_section()
     for file in model.files {
       for path in file.paths {
         line = "    {if model.is_client(path) { "client" } else { "kept" }}: {path}"
@@ -299,12 +376,14 @@ fn blocks_named(image: [u8], words: Str) -> [u8] {
 test "plan prints what split then does, and each move that it lists is made" (seed: u64)
     with scenarios {
   var rng = random.new(seed)
-  model = generate(edit rng)
+  var model = generate(edit rng)
+  if each(false, true) { model.hold_things_back(edit rng) }
+  if model.first_leak() is not none { model.holds.keeps_shared = true }
   picture = model.draw_picture(model.overhead(true, most_blocks) + model.blocks_on(true), edit rng)
   scenarios.run(program.main, autostart: false, () => {
     _ = model.make_image(picture)
     before = read_image()
-    planned = run_command("plan image {model.chosen.join(" ")} {model.volume_option()} --moves")
+    planned = run_command("plan {model.arguments()} --moves")
     expect planned.exit_code == 0 and run_command("{model.split_command()} --moves") == planned
 
     after = read_image()
