@@ -46,7 +46,7 @@ data Splitting {
   moves: Bool,                   // list the blocks that move
   keep: List<VolumePath>,        // hold back a file or folder
   keep_name: List<NamePattern>,  // hold back each name that matches, where * stands for anything
-  shared: Sharings,              // what to do with a file on both sides (copy by default)
+  shared: Sharings,              // what to do with files on both sides, by default copy
 }
 
 data Shape {
