@@ -518,6 +518,42 @@ test "and the resume of a volume that has neighbors and larger slots" with scena
   })
 }
 
+// Each option holds something back, and a FOLDER lies inside a held-back folder.
+fn holding_back() -> Model {
+  var model = model_of(crowded)
+  model.files[0].paths = ["/a/b/c/name-0-0"]
+  model.files[1].paths = ["/a/b/name-1-0", "/a/b/c/name-1-1"]
+  model.files.push(ModelFile { paths: ["/a/name-3-0"], contents: "" })
+  model.chosen.push("/a/b/c")
+  model.holds = Holds { keeps: ["/a/b"], patterns: ["name-3*"], keeps_shared: true }
+  model
+}
+
+test "a split that holds things back survives a kill, a power cut or a failing disk"
+    with scenarios {
+  model = holding_back()
+  model.check_recovery(crowded, () => simulate(() => { _ = run_command(model.split_command()) }))
+}
+
+test "resume holds back what the split would have, and reports it" with scenarios {
+  model = holding_back()
+  scenarios.run(program.main, autostart: false, () => {
+    (_, at) = model.best_boundary(model.make_image(crowded)) else panic("it fits")
+    planned = run_command("plan {model.arguments()}").stdout
+    expect planned.ends_with("""
+      Held back: 4
+        /a/b/
+        /a/b/c/name-1-1
+        /a/name-2-0
+        /a/name-3-0
+
+      """)
+    expect split_until_failure(each(12, 20, 28), model.split_command()).exit_code == 1
+    expect run_command("resume image").stdout == planned + "Finished the split of volume 1.\n"
+    model.check_split(at)
+  })
+}
+
 // Returns the message with which the command fails.
 fn run_with_output_closed(command: Str) -> Text {
   process = start_command(command)
