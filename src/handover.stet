@@ -1,5 +1,7 @@
 // Turns what a split was asked for into marks on the catalog, which are all that the plan goes by.
-import ./catalog { Catalog, Entry, Mark, is_tree, is_well_formed, names_in, names_to }
+part proofs/handover
+
+import ./catalog { Catalog, Entry, Mark, is_tree, is_well_formed, names_in, names_to, nearest_mark }
 import ./pattern { Pattern }
 import ./refusal { Refusal }
 import ./report
@@ -64,6 +66,26 @@ pub spec fn name_one_file(entries: [Entry], first: Int, second: Int) -> Bool {
     and entries[first].kind == entries[second].kind
 }
 
+// Whether a file has one name that's held back and another that's going to the client.
+pub spec fn has_leak(entries: [Entry]) -> Bool {
+  any held in 0..entries.size {
+    any other in 0..entries.size {
+      name_one_file(entries, held, other)
+        and nearest_mark(entries, held) is :held_back
+        and nearest_mark(entries, other) is :leaving
+    }
+  }
+}
+
+// Each `--keep` names something, which isn't also a FOLDER.
+pub spec fn is_understood(entries: [Entry], request: Request) -> Bool {
+  every path in request.keeps {
+    any i in 0..entries.size {
+      is_at(entries, i, path) and own_instruction(entries, request, i) is :held_back
+    }
+  }
+}
+
 pub fn mark(take whole: Catalog, request: Request) -> Catalog {
   proved require is_well_formed(whole)
   claim if succeeds {
@@ -72,12 +94,23 @@ pub fn mark(take whole: Catalog, request: Request) -> Catalog {
 
   claim if succeeds {
     every i in 0..result.entries.size {
-      catalog.nearest_mark(result.entries, i) == outcome((old whole).entries, request, i)
+      nearest_mark(result.entries, i) == outcome((old whole).entries, request, i)
     }
   }
 
+  claim if succeeds { not has_leak(result.entries) }
+
+  // A typo gives nothing away.
+  claim if succeeds { is_understood((old whole).entries, request) }
+
   marks = read_instructions(whole, request)
   whole.set_marks(marks)
+  prove every i in 0..marks.size {
+    nearest_mark(whole.entries, i) == nearest_instruction((old whole).entries, request, i)
+  } by {
+    marks_follow_instructions((old whole).entries, whole.entries, request, i)
+  }
+
   match request.sharing {
     :copy => refuse_leaks(whole)
     :keep => hold_back_shared(edit whole)
@@ -88,20 +121,50 @@ pub fn mark(take whole: Catalog, request: Request) -> Catalog {
 
 fn read_instructions(whole: Catalog, request: Request) -> List<Mark> {
   proved require is_tree(whole.entries)
+  claim if succeeds {
+    result.size == whole.entries.size and every i, mark in result {
+      mark == own_instruction(whole.entries, request, i)
+        and (mark is not :leaving or whole.has_folder_at(i))
+    }
+  }
+
+  claim if succeeds { is_understood(whole.entries, request) }
+
+  folders = find_folders(whole, request.folders)
+  keeps = find_keeps(whole, request.keeps)
+  proof just_those_are_named(whole.entries, request.folders, folders)
+  proof just_those_are_named(whole.entries, request.keeps, keeps)
 
   var marks = List.filled(whole.entries.size, Mark.unmarked)
-  for index in find_folders(whole, request.folders) { marks[index] = :leaving }
+  for done, index in folders {
+    invariant every i, mark in marks {
+      mark == if is_among(folders, done, i) { :leaving } else { :unmarked }
+    }
 
-  kept = request.keeps.map(path => whole.find(path) else fail Refusal.no_such_path(path))
-  for i, index in kept {
-    if marks[index] is :leaving { fail Refusal.contradicted(request.keeps[i]) }
+    marks[index] = :leaving
+  }
+
+  for done, index in keeps {
+    invariant every i, mark in marks {
+      (mark is :leaving) == is_among(folders, folders.size, i)
+        and (mark is :held_back) == is_among(keeps, done, i)
+    }
+
+    if marks[index] is :leaving { fail Refusal.contradicted(request.keeps[done]) }
     marks[index] = :held_back
   }
 
-  for i in 1..marks.size {
-    name = whole.entries[i].name
-    if marks[i] is :unmarked and request.patterns.any(pattern => pattern.matches(name)) {
-      marks[i] = :held_back
+  spec by_path = marks
+  for done in 1..marks.size {
+    invariant every i, mark in marks {
+      is_held =
+        i < done and by_path[i] is :unmarked and is_matched(whole.entries, i, request.patterns)
+      mark == if is_held { :held_back } else { by_path[i] }
+    }
+
+    name = whole.entries[done].name
+    if marks[done] is :unmarked and request.patterns.any(pattern => pattern.matches(name)) {
+      marks[done] = :held_back
     }
   }
 
@@ -115,9 +178,7 @@ fn find_folders(whole: Catalog, paths: [Text]) -> List<Size> {
     every index in result { whole.has_folder_at(index) }
   }
 
-  claim if succeeds {
-    result.size == paths.size and every i, path in paths { is_at(whole.entries, result[i], path) }
-  }
+  claim if succeeds { are_found(whole.entries, paths, result) }
 
   paths.map(path => {
     index = whole.find(path) else fail Refusal.no_such_folder(path)
@@ -126,14 +187,25 @@ fn find_folders(whole: Catalog, paths: [Text]) -> List<Size> {
   })
 }
 
+fn find_keeps(whole: Catalog, paths: [Text]) -> List<Size> {
+  proved require is_tree(whole.entries)
+  claim if succeeds { are_found(whole.entries, paths, result) }
+
+  paths.map(path => whole.find(path) else fail Refusal.no_such_path(path))
+}
+
 // Copying a file for the client would give away what another of its names holds back.
 fn refuse_leaks(whole: Catalog) {
   proved require is_well_formed(whole)
+  claim fails == has_leak(whole.entries)
 
   nearest = whole.nearest_marks()
   is_going = files_named(whole, nearest.map(mark => mark is :leaving))
-  held = first_listed(whole, (i, file) => nearest[i] is :held_back and is_going[file]) else return
-  other = first_listed(whole, (i, _) => {
+  held = first_listed(whole, i => {
+    nearest[i] is :held_back and whole.entries[i].kind is :file(file) and is_going[file]
+  }) else return
+
+  other = first_listed(whole, i => {
     nearest[i] is :leaving and whole.entries[i].kind == whole.entries[held].kind
   }) else panic("the file has a name that's going")
 
@@ -143,18 +215,37 @@ fn refuse_leaks(whole: Catalog) {
 // Holds back the client's names of each file that has a name that's staying.
 fn hold_back_shared(edit whole: Catalog) {
   proved require is_well_formed(whole)
+  claim is_well_formed(whole) and whole.is_same_but_for_marks(old whole)
+  claim every i in 0..whole.entries.size {
+    before = (old whole).entries
+    nearest_mark(whole.entries, i)
+      == if is_shared(before, i) { :held_back } else { nearest_mark(before, i) }
+  } by {
+    files_marks_reach_no_further((old whole).entries, whole.entries, i)
+  }
 
   nearest = whole.nearest_marks()
   is_staying = files_named(whole, nearest.map(mark => mark is not :leaving))
-  for i, edit entry in whole.entries {
-    if entry.kind is :file(file) and nearest[i] is :leaving and is_staying[file] {
-      entry.mark = :held_back
-    }
+  marks = List.filled_by(whole.entries.size, i => {
+    entry = whole.entries[i]
+    is_held = entry.kind is :file(file) and nearest[i] is :leaving and is_staying[file]
+    if is_held { Mark.held_back } else { entry.mark }
+  })
+
+  prove every i, mark in marks {
+    mark == if is_shared(whole.entries, i) { :held_back } else { whole.entries[i].mark }
   }
+
+  whole.set_marks(marks)
 }
 
 // Returns whether each file is named by one of the entries that are flagged.
 fn files_named(whole: Catalog, is_flagged: [Bool]) -> List<Bool> {
+  proved require is_flagged.size == whole.entries.size
+  claim result.size == whole.files.size and every file in 0..result.size {
+    result[file] == is_named_before(whole.entries, is_flagged, whole.entries.size, file)
+  }
+
   var is_named = List.filled(whole.files.size, false)
   for i, entry in whole.entries {
     if entry.kind is :file(file) and is_flagged[i] { is_named[file] = true }
@@ -163,11 +254,17 @@ fn files_named(whole: Catalog, is_flagged: [Bool]) -> List<Bool> {
   is_named
 }
 
-// Returns the first of the files' names, in `list`'s order, whose entry and file pass the test.
-fn first_listed(whole: Catalog, is_wanted: fn(Size, u32) -> Bool) -> Size? {
+// Returns the first entry, in `list`'s order, whose index passes the test.
+fn first_listed(whole: Catalog, is_wanted: pure fn(Size) -> Bool) -> Size? {
+  claim if result is some(index) {
+    index < whole.entries.size and is_wanted(index)
+  } else {
+    every i in 0..whole.entries.size { not is_wanted(i) }
+  }
+
   var wanted = List<Size>()
-  for i, entry in whole.entries {
-    if entry.kind is :file(file) and is_wanted(i, file) { wanted.push(i) }
+  for i in 0..whole.entries.size {
+    if is_wanted(i) { wanted.push(i) }
   }
 
   wanted.min_by(i => report.listing_line(whole, i))
