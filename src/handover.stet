@@ -5,6 +5,7 @@ import ./catalog { Catalog, Entry, Mark, is_tree, is_well_formed, names_in, name
 import ./pattern { Pattern }
 import ./refusal { Refusal }
 import ./report
+import ./sides
 
 // What's done with a file that would have names on both sides.
 pub type Sharing = copy | keep
@@ -99,6 +100,9 @@ pub fn mark(take whole: Catalog, request: Request) -> Catalog {
   }
 
   claim if succeeds { not has_leak(result.entries) }
+  claim if succeeds {
+    only_folders_leave((old whole).entries, result.entries, request)
+  }
 
   // A typo gives nothing away.
   claim if succeeds { is_understood((old whole).entries, request) }
@@ -117,6 +121,54 @@ pub fn mark(take whole: Catalog, request: Request) -> Catalog {
   }
 
   whole
+}
+
+// The harms that this rules out. No file of the client's, whatever its name, has a block of one
+// that's held back.
+pub proof fn no_held_back_block_goes(whole: Catalog, request: Request, blocks: Size, held: Int) {
+  require is_well_formed(whole), catalog.uses_no_block_twice(whole.files)
+  require 0 <= held < whole.entries.size, outcome(whole.entries, request, held) is :held_back
+  claim if mark(whole, request) returns marked {
+    if sides.divide(marked, blocks) returns division {
+      if whole.entries[held].kind is :file(file) {
+        every block in whole.files[file].blocks {
+          not catalog.uses_block(division.client.files, block)
+        }
+      }
+    }
+  }
+}
+
+// And the client has a held-back path only if it leads to a FOLDER.
+pub proof fn no_held_back_path_goes(whole: Catalog, request: Request, blocks: Size, held: Int) {
+  require is_well_formed(whole), catalog.uses_no_block_twice(whole.files)
+  require 0 <= held < whole.entries.size, outcome(whole.entries, request, held) is :held_back
+  claim if mark(whole, request) returns marked {
+    if sides.divide(marked, blocks) returns division {
+      if has_path_of(division.client.entries, whole.entries, held) {
+        leads_to_folder(whole.entries, request, held)
+      }
+    }
+  }
+
+  if mark(whole, request) returns marked {
+    if sides.divide(marked, blocks) returns division {
+      if has_path_of(division.client.entries, whole.entries, held) {
+        only_the_way_to_a_folder_goes(whole, marked, division.client, request, held)
+      }
+    }
+  }
+}
+
+// Every half has the root, so that's left out.
+pub spec fn has_path_of(half: [Entry], entries: [Entry], index: Int) -> Bool {
+  any j in 1..half.size { names_to(half, j) == names_to(entries, index) }
+}
+
+pub spec fn leads_to_folder(entries: [Entry], request: Request, top: Int) -> Bool {
+  any below in 0..entries.size {
+    catalog.is_under(entries, below, top) and own_instruction(entries, request, below) is :leaving
+  }
 }
 
 fn read_instructions(whole: Catalog, request: Request) -> List<Mark> {
@@ -216,6 +268,10 @@ fn refuse_leaks(whole: Catalog) {
 fn hold_back_shared(edit whole: Catalog) {
   proved require is_well_formed(whole)
   claim is_well_formed(whole) and whole.is_same_but_for_marks(old whole)
+  claim every i, entry in whole.entries {
+    entry.mark is :held_back or entry.mark == (old whole).entries[i].mark
+  }
+
   claim every i in 0..whole.entries.size {
     before = (old whole).entries
     nearest_mark(whole.entries, i)

@@ -91,6 +91,12 @@ pub fn divide(whole: Catalog, volume_blocks: Size) -> Division {
   claim holds_side(result.client, whole, true)
   claim is_well_formed(result.kept) and uses_no_block_twice(result.kept.files)
   claim is_well_formed(result.client) and uses_no_block_twice(result.client.files)
+  claim every copied in result.client.files {
+    any i, entry in whole.entries {
+      is_assigned_to_client(whole, i) and entry.kind is :file(file) and whole.files[file] == copied
+    }
+  }
+
   claim result.owners.size == volume_blocks
   claim every block, owner in result.owners {
     owner.is_kept == uses_block(result.kept.files, block)

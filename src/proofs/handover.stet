@@ -81,3 +81,45 @@ spec fn is_shared(entries: [Entry], index: Int) -> Bool {
     name_one_file(entries, index, other) and nearest_mark(entries, other) is not :leaving
   }
 }
+
+spec fn only_folders_leave(entries: [Entry], marked: [Entry], request: Request) -> Bool {
+  every i, entry in marked {
+    if entry.mark is :leaving { own_instruction(entries, request, i) is :leaving }
+  }
+}
+
+proof fn marks_change_no_path(whole: Catalog, marked: Catalog, index: Int, top: Int) {
+  require marked.is_same_but_for_marks(whole)
+  decreases max(index, 0)
+  claim names_to(marked.entries, index) == names_to(whole.entries, index)
+  claim catalog.is_under(marked.entries, index, top) == catalog.is_under(whole.entries, index, top)
+
+  if catalog.has_parent(whole.entries, index) {
+    marks_change_no_path(whole, marked, whole.entries[index].parent, top)
+  }
+}
+
+proof fn only_the_way_to_a_folder_goes(
+  whole: Catalog,
+  marked: Catalog,
+  client: Catalog,
+  request: Request,
+  held: Int,
+) {
+  require is_well_formed(whole), marked.is_same_but_for_marks(whole)
+  require only_folders_leave(whole.entries, marked.entries, request)
+  require sides.holds_side(client, marked, true)
+  require 0 <= held < whole.entries.size, nearest_mark(marked.entries, held) is :held_back
+  require has_path_of(client.entries, whole.entries, held)
+  claim leads_to_folder(whole.entries, request, held)
+
+  prove every i in 0..whole.entries.size {
+    catalog.is_under(marked.entries, i, held) == catalog.is_under(whole.entries, i, held)
+      and if names_to(marked.entries, i) == names_to(whole.entries, held) { i == held }
+  } by {
+    marks_change_no_path(whole, marked, i, held)
+    if names_to(whole.entries, i) == names_to(whole.entries, held) {
+      catalog.paths_are_unique(whole.entries, i, held)
+    }
+  }
+}
