@@ -88,17 +88,6 @@ spec fn only_folders_leave(entries: [Entry], marked: [Entry], request: Request) 
   }
 }
 
-proof fn marks_change_no_path(whole: Catalog, marked: Catalog, index: Int, top: Int) {
-  require marked.is_same_but_for_marks(whole)
-  decreases max(index, 0)
-  claim names_to(marked.entries, index) == names_to(whole.entries, index)
-  claim catalog.is_under(marked.entries, index, top) == catalog.is_under(whole.entries, index, top)
-
-  if catalog.has_parent(whole.entries, index) {
-    marks_change_no_path(whole, marked, whole.entries[index].parent, top)
-  }
-}
-
 proof fn only_the_way_to_a_folder_goes(
   whole: Catalog,
   marked: Catalog,
@@ -117,7 +106,6 @@ proof fn only_the_way_to_a_folder_goes(
     catalog.is_under(marked.entries, i, held) == catalog.is_under(whole.entries, i, held)
       and if names_to(marked.entries, i) == names_to(whole.entries, held) { i == held }
   } by {
-    marks_change_no_path(whole, marked, i, held)
     if names_to(whole.entries, i) == names_to(whole.entries, held) {
       catalog.paths_are_unique(whole.entries, i, held)
     }
