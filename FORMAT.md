@@ -44,10 +44,10 @@ a file, or 0 for a folder (4), the size of the name (2), and the name in UTF-8. 
 and kind 1 is a folder. Several entries may name one file, as hard links do, and every file has a
 name.
 
-The other kinds are a split's **marks**: 2 is a folder that it's handing over, 3 is a folder that it's
-holding back, and 4 is a file's name that it's holding back. Kinds 3 and 4 are damage unless the phase
-is *exchanging*. An entry goes to the client if its nearest mark, which is its own or else that of the
-closest folder above it, is 2.
+The other kinds are a split's **marks**: 2 is a folder that it's handing over, 3 is a folder that
+it's holding back, and 4 is a file's name that it's holding back. Kinds 3 and 4 are damage unless
+the phase is *exchanging*. An entry goes to the client if its nearest mark, which is its own or else
+that of the closest folder above it, is 2.
 
 Entry 0 is the root, which has no name and is its own parent. The rest come after their parents, and
 are sorted by parent and then by name, so each folder's directory is one sorted run. A name isn't

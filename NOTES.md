@@ -33,19 +33,17 @@
   in them. A client's folder that's left empty still goes.
 - A folder may be named twice, or inside another, and `/` hands over everything. An empty argument, a
   path with `..` in it, and a file are refused.
-- A `--keep` is spelled as a FOLDER is, may be repeated, and may lie outside every FOLDER. One that
-  names nothing, has `..` as one of its names, or is also a FOLDER is refused.
-- A `--keep-name` holds back every path in the volume whose last name matches, except a FOLDER
-  itself. Only `*` is special in it, and it may match nothing.
+- A `--keep` is spelled as a FOLDER is, and may lie outside every FOLDER. An empty PATH or PATTERN, a
+  PATTERN with `/` in it, and any other word after `--shared` are a wrong command line.
 - A PATH or PATTERN that starts with a dash is joined to its option, as in `--keep-name=-old*`, so
   that a forgotten value can't swallow the next option.
-- Under `--shared copy`, a file with names on both sides is copied to each, and is refused if one of
-  them is held back. Its blocks are reported apart from the misplaced ones, since one copy has to
-  cross wherever the boundary is. Under `--shared keep`, all its names stay with me.
+- A file with names on both sides is copied to each. Its blocks are reported apart from the
+  misplaced ones, since one copy has to cross wherever the boundary is.
+- If the client would get several held-back names, the refusal gives the first in `list`'s order,
+  and the first of the client's names for that file.
 - Of several reasons to refuse a split, the first of these is given: a missing FOLDER, a missing
-  `--keep`, a path that's both, a held-back file that the client would get, stray bytes, and no room.
-- A report's `Held back` section has each path that stays although the folder it's in goes. So it
-  leaves out what's inside a held-back folder, and what lies outside every FOLDER.
+  `--keep`, a path that's both, a held-back file that the client would get, stray bytes, no room.
+- The `Held back` section is shown and ordered as `list` does it, and is left out if it's empty.
 - Names that share a file within one half still share it afterward.
 - If the halves don't fit, the message says how many more blocks they need.
 - Reports number blocks from the start of the image. The client's volume comes right after the kept

@@ -45,7 +45,7 @@ The client's volume is everything from the boundary on, and needs nothing else:
 
 | Command | What it does |
 |-|-|
-| `split IMAGE FOLDER...` | Gives the folders a volume of their own. `--moves` lists the blocks that moved |
+| `split IMAGE FOLDER...` | Gives the folders a volume of their own. `--moves` lists the blocks that moved, and [three options](#holding-things-back) hold things back |
 | `plan IMAGE FOLDER...` | Prints the same report, and changes nothing |
 | `resume IMAGE` | Finishes a split after a kill, a power cut or a disk error, or says that there's none to finish |
 | `create IMAGE FOLDER --free BLOCKS` | Makes an image from a real folder. `--scatter SEED` fragments it |
@@ -58,6 +58,44 @@ The exit code is 1 for a refusal or a failure, and 2 for a wrong command line.
 A split holds 1 MiB of file data in memory, besides the tables and the plan. On a fragmented 4.5 GB
 volume of 200,000 files with 0.5% free, it took about 3 seconds, and used about 110 MB.
 
+## Holding things back
+`split` and `plan` take these, in any order:
+
+| Option | What it holds back |
+|-|-|
+| `--keep PATH` | That file or folder. It may be repeated |
+| `--keep-name PATTERN` | Every path in the volume whose last name matches, except a FOLDER itself. `*` is any run of characters, all else is literal, and case matters. It may be repeated |
+| `--shared keep` | The client's names of each file that would have names on both sides. `--shared copy` is the default |
+
+The nearest instruction decides a path: its own, or else its closest folder's. With the tree from
+above, this hands over the final report, but not the margins beside it, the key or the logo:
+
+    mkdir -p tree/clients/acme/internal/final
+    echo forty percent > tree/clients/acme/internal/margins
+    echo report > tree/clients/acme/internal/final/report
+    echo key > tree/clients/acme/site.pem
+    volsplit create held.img tree --free 12 --scatter 1
+    volsplit split held.img /clients/acme /clients/acme/internal/final \
+      --keep /clients/acme/internal --keep-name '*.pem' --shared keep
+
+What's held back stays in your volume at the same path. The report ends with each path that stays
+although the folder it's in goes:
+
+    Files with names on both sides: 0
+    Held back: 3
+      /clients/acme/internal/
+      /clients/acme/logo
+      /clients/acme/site.pem
+
+Quote a pattern, so that the shell leaves it alone, and read this section in `plan`'s report first,
+since a pattern that matches nothing isn't an error. These are refused, and change nothing:
+- A `--keep` that names nothing, has `..` in it, or is also a FOLDER.
+- Under `--shared copy`, a file with one name held back and another going to the client. So
+  `--keep /office` alone says `/office/logo is held back, but the client would get it as
+  /clients/acme/logo`.
+
+`resume` takes no options, since the volume records what's held back before any block moves.
+
 ## How much has to be free
 Your half keeps all of the old volume's room for tables, however few files it's left with. So both
 halves fit only if the free blocks cover:
@@ -65,7 +103,7 @@ halves fit only if the free blocks cover:
 - **The client's tables, twice over,** each time rounded up to whole blocks. They take 12 bytes for
   each file, a little over 4 for each block, and 11 plus its length for each file's or folder's
   name.
-- **A second copy of each file that has names on both sides.**
+- **A second copy of each file that has names on both sides,** of which `--shared keep` leaves none.
 
 That's at least 4 blocks, and about 0.2% of the client's data if its files are large. **Many small
 files need about 2 free blocks for every 100 of the client's files,** or more if their names are
@@ -99,10 +137,14 @@ disk holds after a split is only tested. A proof about a result doesn't cover a 
 the whole plan is made before the first write, so a panic in planning changes nothing.
 
 **Proved of the plan**
-- `split` makes it for the folders that you named, and no others.
+- `split` makes it for what you asked, and nothing else. Each path's side is the one that its nearest
+  instruction, or `--shared keep`, gives it. Which names a pattern matches is only tested.
+- There's no plan if a `--keep` names nothing or is also a FOLDER.
 - Each half's catalog has every path of its side, with the same size, checksum and blocks. All that
-  it has besides is the root, and for the client, the folders that lead to the chosen ones. No
-  file's path is on the other side.
+  it has besides is the root, and the folders that lead to a FOLDER for the client, or to something
+  held back for you. No file's path is on the other side.
+- No file in the client's catalog has a block of a held-back file, and that catalog has a held-back
+  folder only if it leads to a FOLDER.
 - The boundary is one where both halves fit, no other such boundary has fewer misplaced blocks, and
   that count is right. A plan fails only if there's no such boundary. "Fit" is as
   [described above](#how-much-has-to-be-free).
@@ -112,10 +154,11 @@ the whole plan is made before the first write, so a panic in planning changes no
 - Files point only at their own volume's data blocks, no block is used twice, and the free map is
   exact. The list of free blocks to erase is just those that the map leaves unmarked.
 - A catalog that's accepted is a tree of legal names, in which every file has a name.
+- Tables read back as they were written, with a split's marks of what goes and what's held back.
 - No bytes can make the readers of headers and catalogs index out of range or overflow.
 
 **Proved of the writes**
-- `split` writes nothing until it has found the folders, checked the padding and made its whole plan.
+- `split` writes nothing until it has found the paths, checked the padding and made its whole plan.
 - Splitting a volume or resuming its split writes only inside that volume, and doesn't create,
   resize, remove or rename any file. But `resume` visits each of the image's volumes, and writes
   its header again even if it has no split to finish.
@@ -133,11 +176,15 @@ the whole plan is made before the first write, so a panic in planning changes no
 
 **Only tested**
 - That the plan is carried out: every file has the same contents afterward, neither half keeps the
-  other's names or data, and the report is right. Whole splits of generated volumes are compared
-  with a model of the spec. They have slots of several sizes, tables in either slot, leftovers in
-  their free blocks and spare slot, and neighbors.
-- That `plan` and `resume` make the same plan as `split`.
-- That the volume you name is the one that's used, that a folder which exists is found, and that a
+  other's names or data, nothing held back is left in the client's half, and the report is right.
+  Whole splits of generated volumes are compared with a model of the spec, with and without things
+  held back. They have slots of several sizes, tables in either slot, leftovers in their free blocks
+  and spare slot, and neighbors.
+- That `plan` and `resume` make the same plan as `split`, and so hold back the same paths, and that
+  `resume` finishes a split that began before volsplit had `--keep`.
+- That the options are read as you gave them, that a request is refused only for the reasons above,
+  and which paths the refusal names. Patterns are compared with a plain matcher.
+- That the volume you name is the one that's used, that a path which exists is found, and that a
   header reads back as it was written.
 - That stray bytes after a file's end are noticed. Listing the last blocks and testing one for zeros
   are proved, but reading them isn't.
