@@ -1,8 +1,7 @@
 # Notes
 
 ## Open questions about the spec
-- **What should `--shared keep --shared copy` do?** The order of arguments isn't to matter, so the
-  last one can't win, as it does for `--volume`. It's taken as a wrong command line.
+None.
 
 ## Rules that must always hold
 1. Every path ends up where its nearest instruction, or `--shared keep`, puts it, with the same
@@ -10,7 +9,8 @@
 2. Either half works with the other one gone: nothing in it points outside it, and its free map is
    exact.
 3. Of the boundaries where both halves fit, mine leaves the fewest data blocks on the wrong side.
-   I'm told that they don't fit only if there's no such boundary.
+   The client's half fits only if it has the free blocks that I asked for. I'm told that they don't
+   fit only if there's no such boundary.
 4. The split needs no space outside the volume, and holds only a small buffer of data in memory.
 5. A split that's refused changes nothing. One that's interrupted, even by a power cut, loses
    nothing, and can be finished.
@@ -24,6 +24,8 @@
     It has a held-back folder only where that leads to a FOLDER.
 11. An interrupted split, once resumed, holds back exactly what it would have without the
     interruption.
+12. The client's volume ends up with at least the free blocks that I asked for, as the report and
+    `check` count them, even if the split was interrupted and resumed.
 
 ## Other rules
 - The client's half is always the upper one, so that mine starts where it did. The other order isn't
@@ -35,6 +37,8 @@
   path with `..` in it, and a file are refused.
 - A `--keep` is spelled as a FOLDER is, and may lie outside every FOLDER. An empty PATH or PATTERN, a
   PATTERN with `/` in it, and any other word after `--shared` are a wrong command line.
+- `--shared keep --shared copy` is a wrong command line, and so are two `--client-free`s with
+  different numbers. Either option may be repeated with the same value.
 - A PATH or PATTERN that starts with a dash is joined to its option, as in `--keep-name=-old*`, so
   that a forgotten value can't swallow the next option.
 - A file with names on both sides is copied to each. Its blocks are reported apart from the
@@ -45,13 +49,16 @@
   `--keep`, a path that's both, a held-back file that the client would get, stray bytes, no room.
 - The `Held back` section is shown and ordered as `list` does it, and is left out if it's empty.
 - Names that share a file within one half still share it afterward.
-- If the halves don't fit, the message says how many more blocks they need.
+- If the halves don't fit, the message says how many more blocks they need, counting the free
+  blocks that I asked for.
 - Reports number blocks from the start of the image. The client's volume comes right after the kept
   one, so any later volume's number goes up by one.
 - Until an interrupted split is resumed, every other command refuses that volume and those after it.
   `resume` prints the report too, unless only the last step was left. It also mends a damaged copy of
   a header. It doesn't read the tables of a volume that has no split to finish, so damage there is
   left for `check` to report.
+- A release from before `--client-free` can't resume a split that was given more than 0. It finds no
+  valid header there, and leaves that volume alone.
 - If there's no split to finish, `resume` says so, gives the number of volumes and exits with 0. A
   split that stopped before its first step was recorded has to be run again.
 - If `split` or `resume` finishes a split and can't print, it says that the split is done, and stops
