@@ -20,10 +20,14 @@ Blocks 0 and 1 each hold a copy, and a reader takes the first whose checksum is 
 | 16 | 4 | the slot that has the tables: 0 or 1 |
 | 20 | 8 | the size of the tables in bytes |
 | 28 | 4 | the checksum of the tables |
-| 32 | 4 | the phase: 0 is settled, 1 is exchanging and 2 is wiping |
+| 32 | 4 | the phase: 0 is settled, 1 and 3 are exchanging, and 2 is wiping |
 | 36 | 4 | while exchanging, the number of rounds that are done |
 | 40 | 4 | while exchanging, a checksum of the plan |
-| 44 | 4 | the checksum of the 44 bytes above |
+| 44 | 4 | the checksum of the 44 bytes above, followed in phase 3 by the 4 below |
+| 48 | 4 | in phase 3, the number of free blocks that the client is to have |
+
+A split uses phase 3 only if that number is more than 0. Releases that don't know of the number
+refuse the phase, so they can't write the header again without it.
 
 ## Tables
 The tables are the free map and then the catalog. Zeros fill the rest of their slot.

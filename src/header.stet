@@ -6,10 +6,16 @@ import ./layout { BlockCount, block_size }
 
 const magic = "VOLSPLT1"
 const checksum_at = 44
+const client_free_at = 48
+
+// An earlier release refuses this phase. It would rewrite any other header without the client's
+// room, and then no release could finish the split.
+const exchanging_with_room = 3
 
 pub type Slot = Int where 0 <= it <= 1
 
-pub data Progress { rounds_done: u32, plan_checksum: u32 }
+// client_free is the room that the split was asked to leave, which its plan depends on.
+pub data Progress { rounds_done: u32, plan_checksum: u32, client_free: BlockCount = 0 }
 
 // How far a split has got. The tables only say where the blocks are once it's past :exchanging.
 pub type Phase = settled | exchanging(Progress) | wiping
@@ -45,15 +51,24 @@ pub fn Header.encode(self) -> List<u8> {
   match @phase {
     :settled => {}
     :exchanging(progress) => {
-      block.store_le32(32, 1)
+      block.store_le32(32, if progress.client_free == 0 { 1 } else { exchanging_with_room })
       block.store_le32(36, progress.rounds_done)
       block.store_le32(40, progress.plan_checksum)
+      block.store_le32(client_free_at, u32(progress.client_free))
     }
     :wiping => block.store_le32(32, 2)
   }
 
-  block.store_le32(checksum_at, crc.crc32c(0, block[..checksum_at]))
+  block.store_le32(checksum_at, checksum_of(block))
   block
+}
+
+fn checksum_of(block: [u8]) -> u32 {
+  require block.size == block_size
+
+  checksum = crc.crc32c(0, block[..checksum_at])
+  if block.load_le32(32) != exchanging_with_room { return checksum }
+  crc.crc32c(checksum, block[client_free_at..client_free_at + 4])
 }
 
 // Returns none if the block isn't a header, or is a damaged one.
@@ -61,7 +76,8 @@ pub fn decode(block: [u8]) -> Header? {
   claim if result is some(header) { header.is_possible() }
 
   if block.size != block_size or not block.starts_with(magic) { return none }
-  if block.load_le32(checksum_at) != crc.crc32c(0, block[..checksum_at]) { return none }
+  if block.load_le32(checksum_at) != checksum_of(block) { return none }
+  progress = Progress { rounds_done: block.load_le32(36), plan_checksum: block.load_le32(40) }
   header = Header {
     blocks: block.load_le32(8),
     slot_blocks: block.load_le32(12),
@@ -70,11 +86,11 @@ pub fn decode(block: [u8]) -> Header? {
     tables_checksum: block.load_le32(28),
     phase: match block.load_le32(32) {
       0 => :settled
-      1 => :exchanging(Progress {
-        rounds_done: block.load_le32(36),
-        plan_checksum: block.load_le32(40),
-      })
+      1 => :exchanging(progress)
       2 => :wiping
+      header.exchanging_with_room => {
+        :exchanging(Progress { ..progress, client_free: block.load_le32(client_free_at) })
+      }
       else => return none
     },
   }

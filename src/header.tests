@@ -13,14 +13,32 @@ test "the fields are where FORMAT.md says" {
   expect sample.slot_start(1) == 4 and sample.data_start() == 6
 }
 
+fn exchanging(client_free: BlockCount) -> Header {
+  Header {
+    ..sample,
+    phase: :exchanging(Progress { rounds_done: 8, plan_checksum: 9, client_free }),
+  }
+}
+
+test "the client's room has a phase of its own, unless it's 0" {
+  plain = exchanging(0).encode()
+  expect [32, 36, 40, 48].map(at => plain.load_le32(at)) == [1, 8, 9, 0]
+  expect plain.load_le32(44) == crc.crc32c(0, plain[..44])
+
+  roomy = exchanging(4294967295).encode()
+  expect [32, 36, 40, 48].map(at => roomy.load_le32(at)) == [3, 8, 9, 4294967295]
+  expect roomy.load_le32(44) == crc.crc32c(0, concat([roomy[..44], roomy[48..52]]))
+}
+
 test "a header reads back if it's possible" (header: Header) {
   expect decode(header.encode()) == if header.is_possible() { some(header) } else { none }
 }
 
 test "a header with any bit flipped is refused" {
-  expect decode(sample.encode()) == sample
-  for bit in 0..(checksum_at + 4) * 8 {
-    var block = sample.encode()
+  (head, size) = each((sample, 48), (exchanging(0), 48), (exchanging(5), 52))
+  expect decode(head.encode()) == head
+  for bit in 0..size * 8 {
+    var block = head.encode()
     block[bit / 8] ^= u8(1) << (bit % 8)
     expect decode(block) is none
   }
