@@ -62,7 +62,8 @@ Each step ends by syncing what it wrote, and then writing and syncing each copy 
 turn. No step overwrites anything that it needs, so one that's interrupted can be done again.
 
 1. Write the tables to the spare slot with the marks in them, and switch to that slot. The
-   phase is now *exchanging*, and the whole plan can be worked out again from these tables.
+   phase is now *exchanging*, and the whole plan can be worked out again from these tables and the
+   header.
 2. For each round of the plan, copy its blocks into holes, and count the round in the header. The
    spare slot is the buffer that supplies the first holes, if there are too few.
 3. Write the client's slots and headers at the boundary, and the kept half's tables to the spare

@@ -4,7 +4,7 @@ import io
 import random
 import ./catalog { Catalog, File, Kind }
 import ./catalog_format
-import ./layout { BlockCount, Load, block_size }
+import ./layout { BlockCount, block_size }
 import ./refusal { Refusal }
 import ./tables
 import ./volume { Volume, buffer_blocks }
@@ -16,8 +16,7 @@ type Source { contents: Catalog, origins: List<Path> }
 
 pub fn create(image_path: Path, folder: Path, free: BlockCount, seed: u64?) {
   source = survey(folder)
-  used = catalog_format.load(source.contents)
-  load = Load { ..used, data_blocks: used.data_blocks + free }
+  load = catalog_format.load(source.contents).with_free(free)
   blocks = BlockCount.of(load.smallest_volume()) else fail Refusal.too_large
 
   image = io.create_new(image_path, none)

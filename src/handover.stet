@@ -1,4 +1,4 @@
-// Turns what a split was asked for into marks on the catalog, which are all that the plan goes by.
+// Turns what a split was asked for into marks on the catalog, which tell the plan what goes.
 part proofs/handover
 
 import ./catalog { Catalog, Entry, Mark, is_tree, is_well_formed, names_in, names_to, nearest_mark }

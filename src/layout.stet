@@ -16,6 +16,11 @@ pub fn free_map_bytes(volume_blocks: Size) -> Size { volume_blocks.ceil_div(8) }
 // Returns the number of the first data block.
 pub fn data_start(slot_blocks: Size) -> Int { header_blocks + 2 * slot_blocks }
 
+// A free block takes up as much of a volume as a used one, and adds nothing to its catalog.
+pub fn Load.with_free(self, free: BlockCount) -> Load {
+  Load { ..self, data_blocks: @data_blocks + free }
+}
+
 // Returns the size of the smallest slot that holds the tables of a volume of this size.
 pub fn Load.slot_blocks(self, volume_blocks: Size) -> Size {
   (free_map_bytes(volume_blocks) + @catalog_bytes).ceil_div(block_size)

@@ -35,6 +35,8 @@ type NamePattern = Text
 
 // The order of arguments doesn't matter, so the last of two can't win.
 type Sharings = List<Sharing> where not (it.has(:copy) and it.has(:keep)), "can't be both"
+type Rooms = List<BlockCount> where it.min() == it.max(), "can't be two different numbers"
+
 type VolumeNumber = Int where it >= 1, "starts at 1"
 
 data Choice {
@@ -47,6 +49,7 @@ data Splitting {
   keep: List<VolumePath>,        // hold back a file or folder
   keep_name: List<NamePattern>,  // hold back each name that matches, where * stands for anything
   shared: Sharings,              // what to do with files on both sides, by default copy
+  client_free: Rooms,            // leave the client at least this many free blocks
 }
 
 data Shape {
@@ -61,7 +64,8 @@ Splitting is cli.Cli {
   volume as "--volume N",
   keep as "--keep PATH",
   keep_name as "--keep-name PATTERN",
-  shared as "--shared"
+  shared as "--shared",
+  client_free as "--client-free BLOCKS"
 }
 
 Shape is cli.Cli { free as "--free BLOCKS", scatter as "--scatter SEED" }
@@ -74,6 +78,8 @@ fn Splitting.request(self, folders: Folders) -> Request {
     sharing: @shared.first() else :copy,
   }
 }
+
+fn Splitting.room(self) -> BlockCount { @client_free.first() else 0 }
 
 // The locks keep other runs from seeing a split halfway.
 fn open_to_read(path: Path) -> io.File {
@@ -124,7 +130,7 @@ fn run(command: Command) {
     :split(path, folders, options) => {
       image = open_to_edit(path.path())
       var target = volume.find(image, options.volume)
-      planned = split.split(edit target, options.request(folders))
+      planned = split.split(edit target, options.request(folders), options.room())
       report_finished(image, report.of_split(options.volume, target.start, planned, options.moves))
     }
     :resume(path) => resume_all(open_to_edit(path.path()))
@@ -133,7 +139,7 @@ fn run(command: Command) {
       source = volume.find(image, options.volume)
       whole = handover.mark(source.read_catalog(), options.request(folders))
       padding.check(source, whole)
-      planned = plan.make(source.header, whole)
+      planned = plan.make(source.header, whole, options.room())
       unlock_and_print(image, report.of_split(options.volume, source.start, planned, options.moves))
     }
     :list(path, choice) => {

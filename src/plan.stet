@@ -1,4 +1,5 @@
-// Works out a whole split from the volume's tables, without touching the image.
+// Works out a whole split from the volume's tables and the client's room, without touching the
+// image.
 import ./boundary { Boundary, Needs, on_wrong_side }
 import ./catalog { Catalog }
 import ./catalog_format
@@ -26,22 +27,24 @@ pub data Plan {
 
 // These are written from FORMAT.md. The kept half goes on using the old volume's slots, and the
 // client's are as small as its tables allow.
-pub spec fn halves_fit(head: Header, division: Division, at: Int) -> Bool {
+pub spec fn halves_fit(head: Header, division: Division, client_free: Int, at: Int) -> Bool {
   client_size = head.blocks - at
   table_bytes = (client_size + 7) / 8 + catalog_format.encoded_size(division.client)
   client_slot_blocks = (table_bytes + 4095) / 4096
   2 + 2 * head.slot_blocks + division.kept.files.sum(file => file.blocks.size) <= at
     and 2 + 2 * client_slot_blocks + division.client.files.sum(file => file.blocks.size)
-      <= client_size
+      <= client_size - client_free
 }
 
-pub spec fn is_best(chosen: Boundary, head: Header, division: Division) -> Bool {
+pub spec fn is_best(chosen: Boundary, head: Header, division: Division, client_free: Int) -> Bool {
   chosen.at <= head.blocks
     and division.owners.size == head.blocks
-    and halves_fit(head, division, chosen.at)
+    and halves_fit(head, division, client_free, chosen.at)
     and chosen.misplaced == on_wrong_side(division.owners, chosen.at)
     and every at in 0..=head.blocks {
-      if halves_fit(head, division, at) { chosen.misplaced <= on_wrong_side(division.owners, at) }
+      if halves_fit(head, division, client_free, at) {
+        chosen.misplaced <= on_wrong_side(division.owners, at)
+      }
     }
 }
 
@@ -70,8 +73,8 @@ pub spec fn Plan.divides(self, head: Header) -> Bool {
     and @kept.tables.header.slot != head.slot
 }
 
-// The catalog's marks say what goes.
-pub fn make(head: Header, whole: Catalog) -> Plan {
+// The catalog's marks say what goes. The client's half is left at least client_free free blocks.
+pub fn make(head: Header, whole: Catalog, client_free: BlockCount) -> Plan {
   proved require catalog.is_well_formed(whole) and catalog.uses_no_block_twice(whole.files)
   claim if succeeds {
     every round in result.rounds { rehearsal.can_be_interrupted(round, head) }
@@ -88,17 +91,17 @@ pub fn make(head: Header, whole: Catalog) -> Plan {
   claim if sides.divide(whole, head.blocks) returns division {
     if succeeds {
       moves = all_moves_of(result.rounds)
-      is_best(result.boundary, head, division)
+      is_best(result.boundary, head, division, client_free)
         and has_same_contents(result.kept.contents, 0, division.kept, moves)
         and has_same_contents(result.client.contents, result.boundary.at, division.client, moves)
     } else {
-      every at in 0..=head.blocks { not halves_fit(head, division, at) }
+      every at in 0..=head.blocks { not halves_fit(head, division, client_free, at) }
     }
   }
 
   division = sides.divide(whole, head.blocks)
   client_load = catalog_format.load(division.client)
-  chosen = choose_boundary(head, division, client_load)
+  chosen = choose_boundary(head, division, client_load, client_free)
   Division { kept, client, owners, shared, held_back } = take division
   client_blocks = head.blocks - chosen.at
   client_slot_blocks = client_load.slot_blocks(client_blocks)
@@ -136,19 +139,28 @@ pub fn make(head: Header, whole: Catalog) -> Plan {
   }
 }
 
-fn choose_boundary(head: Header, division: Division, client: Load) -> Boundary {
+fn choose_boundary(
+  head: Header,
+  division: Division,
+  client: Load,
+  client_free: BlockCount,
+) -> Boundary {
   proved require division.owners.size == head.blocks
   proved require client.data_blocks == division.client.files.sum(file => file.blocks.size)
   proved require client.catalog_bytes == catalog_format.encoded_size(division.client)
   claim if succeeds {
-    is_best(result, head, division)
+    is_best(result, head, division, client_free)
   } else {
-    every at in 0..=head.blocks { not halves_fit(head, division, at) }
+    every at in 0..=head.blocks { not halves_fit(head, division, client_free, at) }
   }
 
-  needs = Needs { kept_blocks: head.data_start() + division.kept.data_blocks(), client }
+  needs = Needs {
+    kept_blocks: head.data_start() + division.kept.data_blocks(),
+    client: client.with_free(client_free),
+  }
+
   boundary.choose(division.owners, needs)
-    else fail Refusal.no_room(needs.kept_blocks + client.smallest_volume() - head.blocks)
+    else fail Refusal.no_room(needs.kept_blocks + needs.client.smallest_volume() - head.blocks)
 }
 
 fn Half.new(

@@ -5,7 +5,7 @@ import ./damage { Damage }
 import ./exchange { Round }
 import ./handover { Request }
 import ./header { Header, Progress }
-import ./layout { block_size }
+import ./layout { BlockCount, block_size }
 import ./padding
 import ./plan { Plan }
 import ./refusal { Refusal }
@@ -13,13 +13,15 @@ import ./rehearsal { can_be_interrupted }
 import ./tables
 import ./volume { Volume }
 
-pub fn split(edit target: Volume, request: Request) -> Plan {
+pub fn split(edit target: Volume, request: Request, client_free: BlockCount) -> Plan {
   // Nothing is written until the paths have been found and the plan has been made and rehearsed.
   claim before io.File.write_at(_, _, _) { handover.mark returned _ and plan.make returned _ }
   claim before io.File.write_at(_, _, _) { padding.check returned _ }
 
   // The plan is for what was asked for, and nothing else.
-  claim before plan.make(_, contents) { handover.mark(_, request) returned contents }
+  claim before plan.make(_, contents, room) {
+    room == client_free and handover.mark(_, request) returned contents
+  }
 
   claim before io.File.write_at(_, at, bytes) { (old target).covers(at, bytes.size) }
   claim never uses files except [files.read, io.File.write_at, io.File.sync]
@@ -30,8 +32,8 @@ pub fn split(edit target: Volume, request: Request) -> Plan {
   // The plan is made from just what the volume will record, so that `resume` makes the same one.
   head = target.header
   marked = tables.encode(whole, head.blocks, head.slot_blocks, head.spare_slot())
-  planned = plan.make(marked.header, whole)
-  progress = Progress { rounds_done: 0, plan_checksum: checksum_of(planned) }
+  planned = plan.make(marked.header, whole, client_free)
+  progress = Progress { rounds_done: 0, plan_checksum: checksum_of(planned), client_free }
 
   {
     target.mend_header()
@@ -63,7 +65,9 @@ pub fn resume(edit target: Volume) -> Plan? {
     return none
   }
 
-  planned = plan.make(target.header, whole) catch Refusal(_) { fail Damage.other_plan }
+  planned = plan.make(target.header, whole, progress.client_free) catch Refusal(_) {
+    fail Damage.other_plan
+  }
 
   if checksum_of(planned) != progress.plan_checksum or progress.rounds_done > planned.rounds.size {
     fail Damage.other_plan

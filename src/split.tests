@@ -712,7 +712,7 @@ test "a whole split holds only a small buffer of data"
   moved = tasks.isolated(limits: tasks.Limits { memory: 3 << 20 }, () => {
     image = io.open_to_write("image")
     var target = volume.open(image, 0)
-    split(edit target, Request { folders: ["/a"] }).moves.size
+    split(edit target, Request { folders: ["/a"] }, 0).moves.size
   })
 
   expect moved == 2 * count
