@@ -24,7 +24,13 @@ data Shape { extra_slot_blocks: Size = 0, slot: header.Slot = 0, has_neighbors: 
 // The options that hold things back. Each pattern has at most one star.
 data Holds { keeps: List<Text> = [], patterns: List<Text> = [], keeps_shared: Bool = false }
 
-data Model { files: List<ModelFile>, chosen: List<Text>, shape: Shape, holds: Holds = Holds {} }
+data Model {
+  files: List<ModelFile>,
+  chosen: List<Text>,
+  shape: Shape,
+  holds: Holds = Holds {},
+  client_free: Size = 0,
+}
 
 const label_size = "name-0-0".size  // A long name repeats its label.
 
@@ -159,8 +165,23 @@ fn Model.overhead(self, client: Bool, size: Int) -> Int {
   2 + 2 * smallest_slot(files, @folders_on(true) + paths, size)
 }
 
-fn Model.fits(self, client: Bool, size: Int) -> Bool {
-  @overhead(client, size) + @blocks_on(client) <= size
+fn Model.free_on(self, client: Bool, size: Int) -> Int {
+  size - @overhead(client, size) - @blocks_on(client)
+}
+
+fn Model.both_fit(self, at: Int, size: Int) -> Bool {
+  @free_on(false, at) >= 0 and @free_on(true, size - at) >= @client_free
+}
+
+// Returns how many more blocks a volume of this size would need for some boundary to fit.
+fn Model.missing_blocks(self, size: Int) -> Int {
+  for more in 0..most_blocks {
+    for at in 0..=size + more {
+      if @both_fit(at, size + more) { return more }
+    }
+  }
+
+  panic("no volume here is that large")
 }
 
 // Something like a deleted file is left wherever a volume has room for it.
@@ -189,6 +210,7 @@ fn Model.arguments(self) -> Text {
   var words = @chosen + @holds.keeps.map(path => "--keep {path}")
   for pattern in @holds.patterns { words.push("--keep-name {pattern}") }
   if @holds.keeps_shared { words.push("--shared keep") }
+  if @client_free > 0 { words.push("--client-free {@client_free}") }
   "image {words.join(" ")} {@volume_option()}"
 }
 
@@ -259,7 +281,7 @@ fn Model.best_boundary(self, image: [u8]) -> (Int, Int)? {
   size = image.size / 4096
   var candidates = List<(Int, Int)>()
   for at in 0..=size {
-    if not (@fits(false, at) and @fits(true, size - at)) { continue }
+    if not @both_fit(at, size) { continue }
     var misplaced = 0
     for block in 0..size {
       for id, file in @files {
@@ -292,6 +314,8 @@ fn Model.check_half(self, half: [u8], client: Bool) {
   write_file("half", half)
   checked = run_command("check half")
   expect checked.exit_code == 0 and checked.stdout.contains(" in {@blocks_on(client)} block")
+  free = @free_on(client, half.size / 4096)
+  expect checked.stdout.ends_with(", {free} free\n") and (not client or free >= @client_free)
   expect not half.contains("<deleted>")
   check_free_map(half, @overhead(client, half.size / 4096))
 
@@ -323,7 +347,12 @@ test "a split agrees with the model" (seed: u64) with scenarios {
   if each(false, true) { model.hold_things_back(edit rng) }
   shared = model.files.filter(file => model.is_on(file, false) and model.is_on(file, true))
   copied = shared.sum(file => file.contents.size.ceil_div(4096))
-  spare = [-1, 0, 0, 0, 1, 2, 5, 20][rng.below(8)]
+  var spare = [-1, 0, 0, 0, 1, 2, 5, 20][rng.below(8)]
+  if each(false, true) {
+    model.client_free = rng.between(1, 12)
+    if rng.chance(0.8) { spare += model.client_free }
+  }
+
   picture = model.draw_picture(model.overhead(true, most_blocks) + copied + spare, edit rng)
   scenarios.run(program.main, autostart: false, () => {
     before = model.make_image(picture)
@@ -335,7 +364,9 @@ test "a split agrees with the model" (seed: u64) with scenarios {
     }
 
     (misplaced, at) = model.best_boundary(before) else {
-      expect result.stderr.contains("need 1 more block") and model.read_volume() == before
+      missing = model.missing_blocks(before.size / 4096).with_noun("more block", "more blocks")
+      stderr = "volsplit: the halves don't both fit: they need {missing}\n"
+      expect result == CommandResult { exit_code: 1, stderr } and model.read_volume() == before
       return
     }
 
@@ -350,6 +381,7 @@ test "a split agrees with the model" (seed: u64) with scenarios {
 
     lines = result.stdout.lines()
     expect lines[0] == "Boundary: block {model.neighbor().size / 4096 + at}"
+    expect lines[2].ends_with(", {model.free_on(true, after.size / 4096 - at)} free")
     expect lines[3] == "Blocks moved: {arrivals}"
     expect lines[4].ends_with(": {misplaced}") and lines[6].ends_with(": {copied}")
     expect lines[5].ends_with(": {arrivals - misplaced - copied}")
@@ -379,7 +411,9 @@ test "plan prints what split then does, and each move that it lists is made" (se
   var model = generate(edit rng)
   if each(false, true) { model.hold_things_back(edit rng) }
   if model.first_leak() is not none { model.holds.keeps_shared = true }
-  picture = model.draw_picture(model.overhead(true, most_blocks) + model.blocks_on(true), edit rng)
+  model.client_free = each(0, 7)
+  free = model.overhead(true, most_blocks) + model.blocks_on(true) + model.client_free
+  picture = model.draw_picture(free, edit rng)
   scenarios.run(program.main, autostart: false, () => {
     _ = model.make_image(picture)
     before = read_image()
