@@ -588,6 +588,28 @@ test "resume holds back what the split would have, and reports it" with scenario
   })
 }
 
+// Without the room, the best boundary here would leave the client just one free block.
+const roomy = "000111........"
+
+test "a split that leaves room survives a kill, a power cut or a failing disk" with scenarios {
+  model = Model { ..model_of(roomy, each(Shape {}, awkward)), client_free: 3 }
+  model.check_recovery(roomy, () => simulate(() => { _ = run_command(model.split_command()) }))
+}
+
+test "resume leaves the room that the split would have, even at the second try" with scenarios {
+  model = Model { ..model_of(roomy), client_free: 3 }
+  scenarios.run(program.main, autostart: false, () => {
+    (_, at) = model.best_boundary(model.make_image(roomy)) else panic("it fits")
+    expect run_command("plan image /a").stdout.lines()[2].ends_with(", 1 free")
+    planned = run_command("plan {model.arguments()}").stdout
+    expect planned.lines()[2].ends_with(", 3 free")
+    expect split_until_failure(each(12, 20, 28), model.split_command()).exit_code == 1
+    expect split_until_failure(each(0..12), "resume image").exit_code == 1
+    expect run_command("resume image").stdout == planned + "Finished the split of volume 1.\n"
+    model.check_split(at)
+  })
+}
+
 // Returns the message with which the command fails.
 fn run_with_output_closed(command: Str) -> Text {
   process = start_command(command)
