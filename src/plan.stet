@@ -73,6 +73,12 @@ pub spec fn Plan.divides(self, head: Header) -> Bool {
     and @kept.tables.header.slot != head.slot
 }
 
+// The blocks that aren't a header's, a slot's or a file's.
+pub spec fn Half.free_count(self) -> Int {
+  head = @tables.header
+  head.blocks - 2 - 2 * head.slot_blocks - @contents.files.sum(file => file.blocks.size)
+}
+
 // The catalog's marks say what goes. The client's half is left at least client_free free blocks.
 pub fn make(head: Header, whole: Catalog, client_free: BlockCount) -> Plan {
   proved require catalog.is_well_formed(whole) and catalog.uses_no_block_twice(whole.files)
@@ -81,6 +87,7 @@ pub fn make(head: Header, whole: Catalog, client_free: BlockCount) -> Plan {
   }
 
   claim if succeeds { result.divides(head) }
+  claim if succeeds { result.client.free_count() >= client_free }
   claim if succeeds {
     tables.decode(result.kept.tables.header, result.kept.tables.bytes) == result.kept.contents
       and tables.decode(result.client.tables.header, result.client.tables.bytes)

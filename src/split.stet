@@ -23,6 +23,7 @@ pub fn split(edit target: Volume, request: Request, client_free: BlockCount) -> 
     room == client_free and handover.mark(_, request) returned contents
   }
 
+  claim if succeeds { result.client.free_count() >= client_free }
   claim before io.File.write_at(_, at, bytes) { (old target).covers(at, bytes.size) }
   claim never uses files except [files.read, io.File.write_at, io.File.sync]
 
@@ -49,6 +50,11 @@ pub fn split(edit target: Volume, request: Request, client_free: BlockCount) -> 
 
 // Finishes a split, if one was interrupted. Returns its plan, unless that had been wiped.
 pub fn resume(edit target: Volume) -> Plan? {
+  claim if succeeds and result is some(planned) {
+    (old target).header.phase is :exchanging(progress)
+      and planned.client.free_count() >= progress.client_free
+  }
+
   claim before io.File.write_at(_, at, bytes) { (old target).covers(at, bytes.size) }
   claim never uses files except [files.read, io.File.write_at, io.File.sync]
 
