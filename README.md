@@ -45,7 +45,7 @@ The client's volume is everything from the boundary on, and needs nothing else:
 
 | Command | What it does |
 |-|-|
-| `split IMAGE FOLDER...` | Gives the folders a volume of their own. `--moves` lists the blocks that moved, and [three options](#holding-things-back) hold things back |
+| `split IMAGE FOLDER...` | Gives the folders a volume of their own. `--moves` lists the blocks that moved, `--client-free` [leaves the client room](#leaving-the-client-some-room), and [three options](#holding-things-back) hold things back |
 | `plan IMAGE FOLDER...` | Prints the same report, and changes nothing |
 | `resume IMAGE` | Finishes a split after a kill, a power cut or a disk error, or says that there's none to finish |
 | `create IMAGE FOLDER --free BLOCKS` | Makes an image from a real folder. `--scatter SEED` fragments it |
@@ -96,6 +96,25 @@ since a pattern that matches nothing isn't an error. These are refused, and chan
 
 `resume` takes no options, since the volume records what's held back before any block moves.
 
+## Leaving the client some room
+The spare blocks fall wherever the boundary puts them, so the client may get none. With
+`--client-free BLOCKS`, `split` and `plan` only consider boundaries that leave the client at least
+that many free, and choose among those as usual. More blocks may have to move.
+
+    volsplit create roomy.img tree --free 100 --scatter 3
+    volsplit plan roomy.img /clients/acme
+    volsplit split roomy.img /clients/acme --client-free 50
+
+That `plan` would leave the client 31 free blocks, and move 64. The split's report begins:
+
+    Boundary: block 94
+    Volume 1 (kept): blocks 0-93, 2 files in 90 blocks, 0 free
+    Volume 2 (client): blocks 94-267, 5 files in 78 blocks, 92 free
+    Blocks moved: 87
+
+As here, the client may get more than you asked for. BLOCKS is from 0, the default, to 4294967295.
+The volume records it before any block moves, so `resume` leaves the same room.
+
 ## How much has to be free
 Your half keeps all of the old volume's room for tables, however few files it's left with. So both
 halves fit only if the free blocks cover:
@@ -104,11 +123,12 @@ halves fit only if the free blocks cover:
   each file, a little over 4 for each block, and 11 plus its length for each file's or folder's
   name.
 - **A second copy of each file that has names on both sides,** of which `--shared keep` leaves none.
+- **The room that `--client-free` asks for,** which also adds a bit for each block to those tables.
 
-That's at least 4 blocks, and about 0.2% of the client's data if its files are large. **Many small
-files need about 2 free blocks for every 100 of the client's files,** or more if their names are
-long. 50,000 one-block files need 910 free blocks (1.8%) with names of 10 bytes, and about 1,640
-(3.3%) with names of 40. If there are too few, `plan` says how many more are needed.
+Without that room, it's at least 4 blocks, and about 0.2% of the client's data if its files are
+large. **Many small files need about 2 free blocks for every 100 of the client's files,** or more if
+their names are long. 50,000 one-block files need 910 free blocks (1.8%) with names of 10 bytes, and
+about 1,640 (3.3%) with names of 40. If there are too few, `plan` says how many more are needed.
 
 ## What `check` says
 Each volume gets a line that calls it sound or damaged. After any damage, `check` says `the image is
@@ -147,7 +167,9 @@ the whole plan is made before the first write, so a panic in planning changes no
   folder only if it leads to a FOLDER.
 - The boundary is one where both halves fit, no other such boundary has fewer misplaced blocks, and
   that count is right. A plan fails only if there's no such boundary. "Fit" is as
-  [described above](#how-much-has-to-be-free).
+  [described above](#how-much-has-to-be-free), so it includes the client's room.
+- The client's half has at least the free blocks that `split` was asked for, or that `resume` found
+  in the header.
 - Each half's new tables are accepted when they're read, and give the planned catalog.
 
 **Proved of tables,** both those that are made and those that are accepted
@@ -178,12 +200,13 @@ the whole plan is made before the first write, so a panic in planning changes no
 - That the plan is carried out: every file has the same contents afterward, neither half keeps the
   other's names or data, nothing held back is left in the client's half, and the report is right.
   Whole splits of generated volumes are compared with a model of the spec, with and without things
-  held back. They have slots of several sizes, tables in either slot, leftovers in their free blocks
-  and spare slot, and neighbors.
-- That `plan` and `resume` make the same plan as `split`, and so hold back the same paths, and that
-  `resume` finishes a split that began before volsplit had `--keep`.
+  held back or room for the client. They have slots of several sizes, tables in either slot,
+  leftovers in their free blocks and spare slot, and neighbors.
+- That `plan` and `resume` make the same plan as `split`, and so hold back the same paths and leave
+  the same room, and that `resume` finishes a split that began before volsplit had `--keep`.
 - That the options are read as you gave them, that a request is refused only for the reasons above,
-  and which paths the refusal names. Patterns are compared with a plain matcher.
+  and which paths or how many missing blocks the refusal names. Patterns are compared with a plain
+  matcher.
 - That the volume you name is the one that's used, that a path which exists is found, and that a
   header reads back as it was written.
 - That stray bytes after a file's end are noticed. Listing the last blocks and testing one for zeros
