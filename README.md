@@ -153,23 +153,29 @@ damaged` on standard error, and exits with 1.
 
 ## How far to trust it
 The proofs cover the tables and the plan, where a split may write, and part of `check`. What the
-disk holds after a split is only tested. A proof about a result doesn't cover a run that panics, but
-the whole plan is made before the first write, so a panic in planning changes nothing.
+disk holds after a split is only tested. The proofs don't rule out a crash in planning, but the
+whole plan is made before the first write, so such a crash changes nothing.
+
+A volume's *tables* are its free map and its *catalog*, which lists its paths and each file's
+blocks. The *plan* is the boundary, the moves, and new tables for each half.
 
 **Proved of the plan**
-- `split` makes it for what you asked, and nothing else. Each path's side is the one that its nearest
-  instruction, or `--shared keep`, gives it. Which names a pattern matches is only tested.
+- `split` puts each path on the side that its nearest instruction, or `--shared keep`, gives it.
+  Reading your command line, and which names a pattern matches, are only tested.
 - There's no plan if a `--keep` names nothing or is also a FOLDER.
-- Each half's catalog has every path of its side, with the same size, checksum and blocks. All that
-  it has besides is the root, and the folders that lead to a FOLDER for the client, or to something
-  held back for you. No file's path is on the other side.
+- Each half's catalog has every path of its side, and each file keeps its size, checksum and blocks,
+  wherever they move.
+- A half has no other paths but the root and some folders: for the client, those that lead to a
+  FOLDER, and for you, those that lead to something held back.
 - No file in the client's catalog has a block of a held-back file, and that catalog has a held-back
   folder only if it leads to a FOLDER.
-- The boundary is one where both halves fit, no other such boundary has fewer misplaced blocks, and
-  that count is right. A plan fails only if there's no such boundary. "Fit" is as
-  [described above](#how-much-has-to-be-free), so it includes the client's room.
-- The client's half has at least the free blocks that `split` was asked for, or that `resume` found
-  in the header.
+- Both halves [fit](#how-much-has-to-be-free) at the boundary, with yours first and the client's
+  after it. You're refused for lack of room only if there's no such boundary.
+- No other such boundary leaves fewer blocks on the wrong side, and that count is right. This isn't
+  always the fewest blocks moved: it leaves out copies of shared files, and the client's blocks that
+  make way for its tables. Putting the client's half first isn't considered.
+- The client's half has at least the free blocks that `split` was asked for. In `resume`, it has at
+  least the number that the header records.
 - Each half's new tables are accepted when they're read, and give the planned catalog.
 
 **Proved of tables,** both those that are made and those that are accepted
@@ -181,15 +187,15 @@ the whole plan is made before the first write, so a panic in planning changes no
 
 **Proved of the writes**
 - `split` writes nothing until it has found the paths, checked the padding and made its whole plan.
-- Splitting a volume or resuming its split writes only inside that volume, and doesn't create,
-  resize, remove or rename any file. But `resume` visits each of the image's volumes, and writes
-  its header again even if it has no split to finish.
+- Splitting a volume or resuming its split writes only to the blocks that its header gives it, and
+  doesn't create, shorten, remove or rename any file. But `resume` visits each of the image's
+  volumes, and writes its header again even if it has no split to finish.
 
 **Proved of `check`**
 - Going through an image's volumes changes no file.
-- It finds a volume sound only after it has tested both headers, the tables and every file's
-  contents, and all have passed. That the tests of a header and of contents are right, and that this
-  finding is what's printed, are only tested.
+- It finds a volume sound only if both headers, the tables and every file's contents have passed
+  their checks. The rest is only tested: that a bad header or bad contents fail those checks, that
+  every volume is reached, and that the output and the exit code say what was found.
 
 **Checked on every split and resume, before any block moves,** by checks that are themselves proved
 - The planned moves bring each block of each file to the place that its new catalog gives, and that
@@ -204,11 +210,10 @@ the whole plan is made before the first write, so a panic in planning changes no
   leftovers in their free blocks and spare slot, and neighbors.
 - That `plan` and `resume` make the same plan as `split`, and so hold back the same paths and leave
   the same room, and that `resume` finishes a split that began before volsplit had `--keep`.
-- That the options are read as you gave them, that a request is refused only for the reasons above,
-  and which paths or how many missing blocks the refusal names. Patterns are compared with a plain
-  matcher.
-- That the volume you name is the one that's used, that a path which exists is found, and that a
-  header reads back as it was written.
+- That a request is refused only for the reasons above, and which paths or how many missing blocks
+  the refusal names.
+- That the volume you name is the one that's used, that one which is cut short is refused, that a
+  path which exists is found, and that a header reads back as it was written.
 - That stray bytes after a file's end are noticed. Listing the last blocks and testing one for zeros
   are proved, but reading them isn't.
 - That `check` names all the damage and nothing else, and that `resume` mends the headers that it
