@@ -303,3 +303,22 @@ test "resume takes no options" with scenarios {
     expect run_command("resume image {option}").exit_code == 2
   })
 }
+
+const six_files: List<List<Text>> = [
+  ["orders\n", "/acme/orders"],
+  ["plans\n", "/acme/plans"],
+  ["forty percent\n", "/acme/internal/margins"],
+  ["pay\n", "/acme/hr/pay"],
+  ["", "/beta/empty"],
+  ["ledger\n", "/office/ledger"],
+]
+
+const misplaced_keep = "--keep and --keep-name can't come between IMAGE and a FOLDER: "
+  + "each path or pattern needs its own option (see --help)"
+
+test "a second path after --keep isn't handed over" with scenarios {
+  with_image(six_files, 40, () => {
+    expect_stopped("/acme --keep /acme/internal /office", 2, misplaced_keep)
+    expect_stopped("--keep-name=internal --moves -- /acme", 2, misplaced_keep)
+  })
+}
