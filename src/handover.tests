@@ -1,6 +1,7 @@
 // Holds things back with the real command.
 import file_details
 import io
+import random
 import system
 import server/scenarios { CommandResult, main_host, read_file_bytes, run_command, write_file }
 import ./main as program
@@ -320,5 +321,53 @@ test "a second path after --keep isn't handed over" with scenarios {
   with_image(six_files, 40, () => {
     expect_stopped("/acme --keep /acme/internal /office", 2, misplaced_keep)
     expect_stopped("--keep-name=internal --moves -- /acme", 2, misplaced_keep)
+  })
+}
+
+// Each option with its value, which may be joined to it.
+const options: List<Text> = [
+  "--keep /acme/internal",
+  "--keep-name hr",
+  "--shared keep",
+  "--client-free 1",
+  "--volume 1",
+  "--moves",
+]
+
+test "only --keep and --keep-name between IMAGE and a FOLDER make the order matter" (seed: u64)
+    with scenarios {
+  var rng = random.new(seed)
+  folders = ["/acme", "/beta", "/office"].first_items(rng.between(1, 3)).map(path => copy path)
+  chosen = options.filter(_ => rng.chance(0.5))
+
+  // No option can follow a `--`.
+  var words = ["image"] + folders, last_place = words.size
+  if rng.chance(0.3) {
+    last_place = rng.between(0, words.size)
+    words.insert(last_place, "--")
+  }
+
+  for option in chosen {
+    spelled = if rng.chance(0.5) { option.replace(" ", "=") } else { option }
+    words.insert(rng.between(0, last_place), spelled)
+    last_place += 1
+  }
+
+  image_at = words.find("image") else never
+  last_folder_at = words.find_last_where(word => folders.has(word)) else never
+  is_wrong = words[image_at..last_folder_at].any(word => word.starts_with("--keep"))
+  with_image(six_files, 40, () => {
+    before = read_file_bytes("image")
+    expected = if is_wrong {
+      CommandResult { exit_code: 2, stderr: "volsplit: {misplaced_keep}\n" }
+    } else {
+      printed(run_command("plan image {(folders + chosen).join(" ")}").stdout)
+    }
+
+    for command in ["plan", "split"] {
+      expect run_command("{command} {words.join(" ")}") == expected
+    }
+
+    expect (read_file_bytes("image") == before) == is_wrong
   })
 }
