@@ -59,13 +59,18 @@ A split holds 1 MiB of file data in memory, besides the tables and the plan. On 
 volume of 200,000 files with 0.5% free, it took about 3 seconds, and used about 110 MB.
 
 ## Holding things back
-`split` and `plan` take these, in any order:
+`split` and `plan` take these:
 
 | Option | What it holds back |
 |-|-|
 | `--keep PATH` | That file or folder. It may be repeated |
 | `--keep-name PATTERN` | Every path in the volume whose last name matches, except a FOLDER itself. `*` is any run of characters, all else is literal, and case matters. It may be repeated |
 | `--shared keep` | The client's names of each file that would have names on both sides. `--shared copy` is the default |
+
+Each path or pattern needs its own option, since in `--keep /a /b`, `/b` would be a FOLDER. So
+`--keep` and `--keep-name` go before IMAGE or after the last FOLDER, and one anywhere between IMAGE
+and a FOLDER is a wrong command line. That holds if its value is joined by `=`, or if the FOLDER
+follows `--`. The other options may go anywhere.
 
 The nearest instruction decides a path: its own, or else its closest folder's. With the tree from
 above, this hands over the final report, but not the margins beside it, the key or the logo:

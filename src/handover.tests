@@ -62,13 +62,13 @@ fn listed(number: Int) -> Text {
 
 test "the nearest instruction decides a path, whatever the order of the arguments" with scenarios {
   arguments = each(
-    "/acme /acme/internal/final --keep /acme/internal --keep /acme/keys/site.pem --keep /office",
-    "--keep acme//keys/site.pem /acme/internal/final --keep ./acme/internal/ /acme --keep acme/internal",
-    "/acme/internal/final /acme --keep / --keep /acme/internal --keep /acme/keys/site.pem",
+    "image /acme /acme/internal/final --keep /acme/internal --keep /acme/keys/site.pem --keep /office",
+    "--keep acme//keys/site.pem image /acme/internal/final /acme --keep ./acme/internal/ --keep acme/internal",
+    "image /acme/internal/final /acme --keep / --keep /acme/internal --keep /acme/keys/site.pem",
   )
 
   with_image(acme, 6, () => {
-    expect run_command("split image {arguments}").exit_code == 0
+    expect run_command("split {arguments}").exit_code == 0
     expect listed(1)
       == "/acme/ /acme/internal/ /acme/internal/margins /acme/keys/ "
         + "/acme/keys/site.pem /office/ /office/mail.pem /office/payroll"

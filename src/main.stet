@@ -33,7 +33,7 @@ type NamePattern = Text
   where not it.is_empty(), "can't be empty",
     not it.has('/'), "is for one name, so it can't have a slash"
 
-// The order of arguments doesn't matter, so the last of two can't win.
+// The order of options doesn't matter, so the last of two can't win.
 type Sharings = List<Sharing> where not (it.has(:copy) and it.has(:keep)), "can't be both"
 type Rooms = List<BlockCount> where it.min() == it.max(), "can't be two different numbers"
 
@@ -69,6 +69,35 @@ Splitting is cli.Cli {
 }
 
 Shape is cli.Cli { free as "--free BLOCKS", scatter as "--scatter SEED" }
+
+// The command line of a `split` or a `plan` again, for the order that Command doesn't keep.
+type Line = split(Order) | plan(Order)
+type Word = operand(Text) | keep(Text) | keep_name(Text)
+
+// The fields after words are Splitting's other options, which may be anywhere.
+data Order { words: List<Word>, volume: Text?, moves: Bool, shared: Text?, client_free: Text? }
+
+Line is cli.Cli
+Word is cli.Cli { operand as "WORD" }
+Order is cli.Cli
+
+// In `--keep /a /b`, /b would be read as a FOLDER, and given away.
+fn read_command() -> Command {
+  command = cli.read<Command>("volsplit")
+  if command is :split(_, _, _) | :plan(_, _, _) {
+    :split(order) | :plan(order) = cli.parse<Line>("volsplit", Env.args().map(arg => arg[..]))
+    image_at = order.words.find_where(word => word is :operand(_)) else never
+    last_folder_at = order.words.find_last_where(word => word is :operand(_)) else never
+    if order.words[image_at..last_folder_at].any(word => word is not :operand(_)) {
+      fail cli.invalid(
+        "volsplit",
+        "--keep and --keep-name can't come between IMAGE and a FOLDER: each path or pattern needs its own option",
+      )
+    }
+  }
+
+  command
+}
 
 fn Splitting.request(self, folders: Folders) -> Request {
   Request {
@@ -155,7 +184,7 @@ fn run(command: Command) {
 }
 
 fn main() -> u8 {
-  command = cli.read<Command>("volsplit") catch e { return cli.report(e) }
+  command = read_command() catch e { return cli.report(e) }
   run(command) catch e {
     message = match e {
       Refusal(refusal) => refusal.message()
