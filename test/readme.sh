@@ -27,3 +27,17 @@ if grep -q secret acme.img; then
   echo "the second client's copy has the first client's file" >&2
   exit 1
 fi
+
+# Wherever the client's volume lies, the copy is just its blocks, and check finds just one volume.
+volsplit create one.img tree --free 100 --scatter 2
+for number in 1 2 3; do
+  cat one.img one.img one.img > disk.img
+  for folder in /acme /beta; do
+    hand_over $folder --volume $number --moves --client-free 10
+    range=$(awk -F '[ ,]' '/^Volume .*client/ { print $5 }' report.txt)
+    head -c $(((${range#*-} + 1) * 4096)) disk.img | tail -c +$((${range%-*} * 4096 + 1)) > expected
+    cmp expected acme.img
+    test "$(volsplit check acme.img | wc -l)" = 1
+    test "$(volsplit list acme.img | head -n 1)" = $folder/
+  done
+done
