@@ -37,11 +37,17 @@ step, or can't print.
         kept: /office/logo
         client: /clients/acme/logo
 
-The client's volume is everything from the boundary on, and needs nothing else:
+The client's volume is the blocks on the report's client line, here 94-176, and needs nothing else.
+Another client's volume may come right after it, so copy exactly those blocks:
 
-    dd if=disk.img of=acme.img bs=4096 skip=94
+    blocks=$(sed -n 's/^Volume [0-9]* (client): blocks \([0-9-]*\),.*/\1/p' report.txt)
+    first=${blocks%-*} last=${blocks#*-}
+    dd if=disk.img of=acme.img bs=4096 skip=$first count=$((last - first + 1))
     volsplit check acme.img
     volsplit list acme.img
+
+`check` must find just one volume in the copy. If it finds more, don't hand the copy over, since
+`list` shows only the first.
 
 | Command | What it does |
 |-|-|

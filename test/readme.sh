@@ -7,10 +7,9 @@ volsplit() { "$PROGRAM" "$@"; }
 # The steps are the paragraph that has the `dd`. They copy from disk.img to acme.img.
 steps=$(awk -v RS= '/ dd if=/' "$(dirname "$0")/../README.md")
 
-# A reader puts their own boundary in place of the example's.
 hand_over() {
   volsplit split disk.img "$@" > report.txt
-  eval "$(echo "$steps" | sed "s/=94/=$(sed -n 's/^Boundary: block //p' report.txt)/")"
+  eval "$steps"
 }
 
 mkdir -p tree/acme tree/beta tree/office

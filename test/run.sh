@@ -13,7 +13,7 @@ test "$("$PROGRAM" list disk.img | wc -l)" = 7
 "$PROGRAM" cat disk.img /office/payroll | cmp - tree/office/payroll
 "$PROGRAM" check disk.img
 
-# Hand over the end of the image, as README.md does.
+# The image has just these two volumes, so it can be cut in two at the boundary.
 "$PROGRAM" plan disk.img /clients/acme > report
 "$PROGRAM" split disk.img /clients/acme > printed
 cmp report printed
