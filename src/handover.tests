@@ -7,7 +7,7 @@ import server/scenarios { CommandResult, main_host, read_file_bytes, run_command
 import ./main as program
 
 // Makes an image of the files, each of which is its contents and then its names.
-fn with_image(files: [List<Text>], free: Int, scene: fn()) {
+fn with_image(files: [List<Text>], free: Int, layout: Str = "", scene: fn()) {
   scenarios.run(program.main, autostart: false, () => {
     for file in files {
       first = file[1]
@@ -20,7 +20,7 @@ fn with_image(files: [List<Text>], free: Int, scene: fn()) {
       })
     }
 
-    expect run_command("create image tree --free {free}") == CommandResult {}
+    expect run_command("create image tree --free {free} {layout}") == CommandResult {}
     scene()
   })
 }
@@ -369,5 +369,55 @@ test "only --keep and --keep-name between IMAGE and a FOLDER make the order matt
     }
 
     expect (read_file_bytes("image") == before) == is_wrong
+  })
+}
+
+const no_files = "the client would get no files"
+
+test "running a split twice doesn't split twice" with scenarios {
+  with_image(six_files, 40, "--scatter 1", () => {
+    again = "split --keep /acme/internal image --client-free 1 /acme --keep /acme/hr"
+    expect run_command(again) == printed("""
+      Boundary: block 37
+      Volume 1 (kept): blocks 0-36, 4 files in 3 blocks, 30 free
+      Volume 2 (client): blocks 37-48, 2 files in 2 blocks, 6 free
+      Blocks moved: 3
+        from the wrong side: 1
+        out of the way of the client's tables: 2
+        copied for files with names on both sides: 0
+      Files with names on both sides: 0
+      Held back: 2
+        /acme/hr/
+        /acme/internal/
+
+      """)
+    expect run_command(again) == CommandResult { exit_code: 1, stderr: "volsplit: {no_files}\n" }
+
+    // An empty file is enough.
+    expect run_command("split image /beta") == printed("""
+      Boundary: block 7
+      Volume 1 (kept): blocks 0-6, 3 files in 3 blocks, 0 free
+      Volume 2 (client): blocks 7-36, 1 file in 0 blocks, 26 free
+      Blocks moved: 2
+        from the wrong side: 2
+        out of the way of the client's tables: 0
+        copied for files with names on both sides: 0
+      Files with names on both sides: 0
+
+      """)
+    expect run_command("check image").stdout.lines() == [
+      "volume 1 is sound: blocks 0-6, 3 files in 3 blocks, 0 free",
+      "volume 2 is sound: blocks 7-36, 1 file in 0 blocks, 26 free",
+      "volume 3 is sound: blocks 37-48, 2 files in 2 blocks, 6 free",
+    ]
+  })
+}
+
+test "no files is a reason that comes before stray bytes and lack of room" with scenarios {
+  with_image(six_files, 40, () => {
+    expect_stopped("/office --keep-name * --client-free 1000", 1, no_files)
+    write_file("image", (read_file_bytes("image") else []).replace("pay\n\0", "pay\n?"))
+    expect_stopped("/office --keep-name *", 1, no_files)
+    expect run_command("plan image /office").stderr.contains("isn't padded with zeros")
   })
 }
