@@ -23,6 +23,7 @@ pub fn split(edit target: Volume, request: Request, client_free: BlockCount) -> 
     room == client_free and handover.mark(_, request) returned contents
   }
 
+  claim if succeeds { not result.client.contents.files.is_empty() }
   claim if succeeds { result.client.free_count() >= client_free }
   claim before io.File.write_at(_, at, bytes) { (old target).covers(at, bytes.size) }
   claim never uses files except [files.read, io.File.write_at, io.File.sync]

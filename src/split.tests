@@ -132,6 +132,17 @@ fn Model.is_on(self, file: ModelFile, client: Bool) -> Bool {
   file.paths.any(path => @is_client(path) == client)
 }
 
+fn Model.gives_a_file(self) -> Bool { @files.any(file => @is_on(file, true)) }
+
+// Most requests give the client a file, since the rest are refused before there's much to check.
+fn draw_request(holds_back: Bool, edit rng: random.Rng) -> Model {
+  loop {
+    var model = generate(edit rng)
+    if holds_back { model.hold_things_back(edit rng) }
+    if model.gives_a_file() or rng.chance(0.2) { return model }
+  }
+}
+
 fn Model.blocks_on(self, client: Bool) -> Int {
   @files.filter(file => @is_on(file, client)).sum(file => file.contents.size.ceil_div(4096))
 }
@@ -341,10 +352,11 @@ fn Model.check_split(self, at: Int) {
   @check_half(image[at * 4096..], true)
 }
 
+const no_files = CommandResult { exit_code: 1, stderr: "volsplit: the client would get no files\n" }
+
 test "a split agrees with the model" (seed: u64) with scenarios {
   var rng = random.new(seed)
-  var model = generate(edit rng)
-  if each(false, true) { model.hold_things_back(edit rng) }
+  var model = draw_request(each(false, true), edit rng)
   shared = model.files.filter(file => model.is_on(file, false) and model.is_on(file, true))
   copied = shared.sum(file => file.contents.size.ceil_div(4096))
   var spare = [-1, 0, 0, 0, 1, 2, 5, 20][rng.below(8)]
@@ -360,6 +372,11 @@ test "a split agrees with the model" (seed: u64) with scenarios {
     if model.first_leak() is some((path, other)) {
       stderr = "volsplit: {path} is held back, but the client would get it as {other}\n"
       expect result == CommandResult { exit_code: 1, stderr } and model.read_volume() == before
+      return
+    }
+
+    if not model.gives_a_file() {
+      expect result == no_files and model.read_volume() == before
       return
     }
 
@@ -408,8 +425,7 @@ fn blocks_named(image: [u8], words: Str) -> [u8] {
 test "plan prints what split then does, and each move that it lists is made" (seed: u64)
     with scenarios {
   var rng = random.new(seed)
-  var model = generate(edit rng)
-  if each(false, true) { model.hold_things_back(edit rng) }
+  var model = draw_request(each(false, true), edit rng)
   if model.first_leak() is not none { model.holds.keeps_shared = true }
   model.client_free = each(0, 7)
   free = model.overhead(true, most_blocks) + model.blocks_on(true) + model.client_free
@@ -418,8 +434,13 @@ test "plan prints what split then does, and each move that it lists is made" (se
     _ = model.make_image(picture)
     before = read_image()
     planned = run_command("plan {model.arguments()} --moves")
-    expect planned.exit_code == 0 and run_command("{model.split_command()} --moves") == planned
+    expect run_command("{model.split_command()} --moves") == planned
+    if not model.gives_a_file() {
+      expect planned == no_files
+      return
+    }
 
+    expect planned.exit_code == 0
     after = read_image()
     lines = planned.stdout.lines()
     var moved = 0
@@ -430,6 +451,21 @@ test "plan prints what split then does, and each move that it lists is made" (se
     }
 
     expect lines[3] == "Blocks moved: {moved}"
+  })
+}
+
+// There are free blocks at both ends, so the kept half may have enough for another split.
+test "once a split has succeeded, running it again changes nothing" (seed: u64) with scenarios {
+  var rng = random.new(seed)
+  model = draw_request(each(false, true), edit rng)
+  picture = List.filled(40, u8('.')) + model.draw_picture(0, edit rng) + List.filled(40, u8('.'))
+  scenarios.run(program.main, autostart: false, () => {
+    _ = model.make_image(picture)
+    if run_command(model.split_command()).exit_code != 0 { return }
+    after = read_image()
+    again = run_command(model.split_command())
+    expect again.exit_code == 1 and read_image() == after
+    expect again == no_files or again.stderr.starts_with("volsplit: the volume has no f")
   })
 }
 
@@ -726,6 +762,37 @@ test "a split that an earlier release began is finished as it would have been" w
     expect image_hash() == "4664f77e81f3d87b"
     expect run_command("resume image").stdout.ends_with("Finished the split of volume 1.\n")
     expect image_hash() == "446dfb2beeb472d3"
+  })
+}
+
+// The hashes are of the images that volsplit left, after the first step and at the end, when it
+// still began such splits.
+test "a split that gives the client no files is finished, if it has begun" with scenarios {
+  scenarios.run(program.main, autostart: false, () => {
+    _ = model_of(gridlock).make_image(gridlock)
+    main_host().run_function(() => {
+      image = io.open_to_write("image")
+      var target = volume.open(image, 0)
+      var whole = target.read_catalog()
+      whole.set_marks(whole.entries.map(entry => if entry.name == "ab" {
+        :leaving
+      } else {
+        :unmarked
+      }))
+
+      marked = tables.encode(whole, target.header.blocks, 1, 1)
+      plan_checksum = checksum_of(plan.make(marked.header, whole, 0))
+      target.write_slot(1, marked.bytes)
+      target.commit(Header {
+        ..marked.header,
+        phase: :exchanging(Progress { rounds_done: 0, plan_checksum }),
+      })
+    })
+
+    expect image_hash() == "107493c5120b961a"
+    expect run_command("resume image").stdout
+      .contains("(client): blocks 10-13, 0 files in 0 blocks")
+    expect image_hash() == "4d6fc1834aad7828"
   })
 }
 
