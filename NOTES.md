@@ -26,13 +26,14 @@ None.
     interruption.
 12. The client's volume ends up with at least the free blocks that I asked for, as the report and
     `check` count them, even if the split was interrupted and resumed.
+13. Once a split has succeeded, running the same command again changes nothing.
 
 ## Other rules
 - The client's half is always the upper one, so that mine starts where it did. The other order isn't
   tried, even where it would move less.
 - Of several equally good boundaries, the lowest is chosen.
 - No path changes, so each volume also has the folders that lead to what it has, with nothing else
-  in them. A client's folder that's left empty still goes.
+  in them. A client's folder that's left empty still goes, along with their files.
 - A folder may be named twice, or inside another, and `/` hands over everything. An empty argument, a
   path with `..` in it, and a file are refused.
 - A `--keep` is spelled as a FOLDER is, and may lie outside every FOLDER. An empty PATH or PATTERN, a
@@ -46,7 +47,8 @@ None.
 - If the client would get several held-back names, the refusal gives the first in `list`'s order,
   and the first of the client's names for that file.
 - Of several reasons to refuse a split, the first of these is given: a missing FOLDER, a missing
-  `--keep`, a path that's both, a held-back file that the client would get, stray bytes, no room.
+  `--keep`, a path that's both, a held-back file that the client would get, no files for the
+  client, stray bytes, no room.
 - The `Held back` section is shown and ordered as `list` does it, and is left out if it's empty.
 - Names that share a file within one half still share it afterward.
 - If the halves don't fit, the message says how many more blocks they need, counting the free
@@ -57,6 +59,7 @@ None.
   `resume` prints the report too, unless only the last step was left. It also mends a damaged copy of
   a header. It doesn't read the tables of a volume that has no split to finish, so damage there is
   left for `check` to report.
+- `resume` finishes a split that gives the client no files, if an earlier release began it.
 - A release from before `--client-free` can't resume a split that was given more than 0. It finds no
   valid header there, and leaves that volume alone.
 - If there's no split to finish, `resume` says so, gives the number of volumes and exits with 0. A

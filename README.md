@@ -61,6 +61,9 @@ Another client's volume may come right after it, so copy exactly those blocks:
 `split`, `plan`, `list` and `cat` use the image's first volume, or the one that `--volume N` names.
 The exit code is 1 for a refusal or a failure, and 2 for a wrong command line.
 
+`split` and `plan` refuse if `the client would get no files`, so running a split again changes
+nothing. An empty file counts as a file, and a folder doesn't.
+
 A split holds 1 MiB of file data in memory, besides the tables and the plan. On a fragmented 4.5 GB
 volume of 200,000 files with 0.5% free, it took about 3 seconds, and used about 110 MB.
 
@@ -174,6 +177,7 @@ blocks. The *plan* is the boundary, the moves, and new tables for each half.
 - `split` puts each path on the side that its nearest instruction, or `--shared keep`, gives it.
   Reading your command line, and which names a pattern matches, are only tested.
 - There's no plan if a `--keep` names nothing or is also a FOLDER.
+- `split` succeeds only if the client's catalog has a file.
 - Each half's catalog has every path of its side, and each file keeps its size, checksum and blocks,
   wherever they move.
 - A half has no other paths but the root and some folders: for the client, those that lead to a
@@ -221,6 +225,8 @@ blocks. The *plan* is the boundary, the moves, and new tables for each half.
   leftovers in their free blocks and spare slot, and neighbors.
 - That `plan` and `resume` make the same plan as `split`, and so hold back the same paths and leave
   the same room, and that `resume` finishes a split that began before volsplit had `--keep`.
+- That a split which has succeeded is refused if it's run again, and that `resume` finishes one with
+  no files for the client.
 - That a request is refused only for the reasons above, and which paths or how many missing blocks
   the refusal names.
 - That the volume you name is the one that's used, that one which is cut short is refused, that a

@@ -100,6 +100,7 @@ pub fn mark(take whole: Catalog, request: Request) -> Catalog {
   }
 
   claim if succeeds { not has_leak(result.entries) }
+  claim if succeeds { sides.gives_a_file(result) }
   claim if succeeds {
     only_folders_leave((old whole).entries, result.entries, request)
   }
@@ -120,6 +121,7 @@ pub fn mark(take whole: Catalog, request: Request) -> Catalog {
     :keep => hold_back_shared(edit whole)
   }
 
+  refuse_if_no_file_goes(whole)
   whole
 }
 
@@ -262,6 +264,18 @@ fn refuse_leaks(whole: Catalog) {
   }) else panic("the file has a name that's going")
 
   fail Refusal.would_leak(whole.path(held), whole.path(other))
+}
+
+// A split leaves no file behind that its own request would give away, so this also stops a repeat.
+fn refuse_if_no_file_goes(whole: Catalog) {
+  proved require is_well_formed(whole)
+  claim succeeds == sides.gives_a_file(whole)
+
+  for i, mark in whole.nearest_marks() {
+    if mark is :leaving and whole.entries[i].kind is :file(_) { return }
+  }
+
+  fail Refusal.no_files
 }
 
 // Holds back the client's names of each file that has a name that's staying.

@@ -154,7 +154,7 @@ test "the report ends with each path that stays although its folder goes" with s
 }
 
 test "those paths are shown and ordered as list does it" with scenarios {
-  names: List<Text> = ["/c/\u{1}", "/c/a/x", "/c/a.b", "/c/a0", "/c/b", "/c/b c", "/c/ab/x"]
+  names: List<Text> = ["/c/\u{1}", "/c/a/x", "/c/a.b", "/c/a0", "/c/b", "/c/b c", "/c/ab/x", "/c/z"]
   with_image(names.map(name => ["", name]), 4, () => {
     keeps = "--keep /c/\u{1} --keep /c/a --keep /c/a.b --keep /c/a0 --keep /c/b --keep '/c/b c'"
     expect held_back("plan image /c {keeps} --keep /c/ab/x")[1..].map(line => copy line.trim())
@@ -181,8 +181,8 @@ test "a pattern may match nothing, and never holds back a FOLDER itself" with sc
 
         """)
 
-    expect run_command("split image /acme/internal/final --keep-name *").exit_code == 0
-    expect listed(2) == "/acme/ /acme/internal/ /acme/internal/final/"
+    expect run_command("split image /acme/internal/final --keep-name *nal").exit_code == 0
+    expect listed(2) == "/acme/ /acme/internal/ /acme/internal/final/ /acme/internal/final/report"
   })
 }
 

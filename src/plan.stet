@@ -88,6 +88,7 @@ pub fn make(head: Header, whole: Catalog, client_free: BlockCount) -> Plan {
 
   claim if succeeds { result.divides(head) }
   claim if succeeds { result.client.free_count() >= client_free }
+  claim if succeeds and sides.gives_a_file(whole) { not result.client.contents.files.is_empty() }
   claim if succeeds {
     tables.decode(result.kept.tables.header, result.kept.tables.bytes) == result.kept.contents
       and tables.decode(result.client.tables.header, result.client.tables.bytes)

@@ -10,6 +10,7 @@ pub type Refusal =
   | no_such_path(path: Text)
   | contradicted(path: Text)
   | would_leak(path: Text, other: Text)
+  | no_files
   | wrong_contents(path: Text)
   | wrong_padding(path: Text)
   | damaged_image
@@ -28,6 +29,7 @@ pub fn Refusal.message(self) -> Text {
     :no_such_path(path) => "the volume has no file or folder {path}"
     :contradicted(path) => "{path} is both handed over and held back"
     :would_leak(path, other) => "{path} is held back, but the client would get it as {other}"
+    :no_files => "the client would get no files"
     :wrong_contents(path) => "the contents of {path} don't match their checksum"
     :wrong_padding(path) => {
       "the volume is damaged: the last block of {path} isn't padded with zeros"

@@ -40,6 +40,10 @@ pub spec fn is_assigned_to_client(whole: Catalog, index: Int) -> Bool {
   catalog.nearest_mark(whole.entries, index) is :leaving
 }
 
+pub spec fn gives_a_file(whole: Catalog) -> Bool {
+  any i, entry in whole.entries { entry.kind is :file(_) and is_assigned_to_client(whole, i) }
+}
+
 // The half has each of its side's paths, with the same contents. All that it has besides is the
 // root, and the folders that lead to what's marked for it.
 pub spec fn holds_side(half: Catalog, whole: Catalog, client: Bool) -> Bool {
