@@ -27,6 +27,7 @@ None.
 12. The client's volume ends up with at least the free blocks that I asked for, as the report and
     `check` count them, even if the split was interrupted and resumed.
 13. Once a split has succeeded, running the same command again changes nothing.
+14. A split never begins if a block that it has to move can't be read.
 
 ## Other rules
 - The client's half is always the upper one, so that mine starts where it did. The other order isn't
@@ -48,7 +49,12 @@ None.
   and the first of the client's names for that file.
 - Of several reasons to refuse a split, the first of these is given: a missing FOLDER, a missing
   `--keep`, a path that's both, a held-back file that the client would get, no files for the
-  client, stray bytes, no room.
+  client, stray bytes, no room, an unreadable block that has to move.
+- Of several unreadable blocks that have to move, the refusal gives the lowest. A file's last block
+  that can't be checked for stray bytes stops `plan` with the disk's error, and `split` too if it has
+  none of those reasons to refuse.
+- After a disk error in reading several blocks at once, each is read by itself to learn which to
+  name. If all of those reads succeed, the command still stops, and names none.
 - The `Held back` section is shown and ordered as `list` does it, and is left out if it's empty.
 - Names that share a file within one half still share it afterward.
 - If the halves don't fit, the message says how many more blocks they need, counting the free

@@ -144,6 +144,15 @@ large. **Many small files need about 2 free blocks for every 100 of the client's
 their names are long. 50,000 one-block files need 910 free blocks (1.8%) with names of 10 bytes, and
 about 1,640 (3.3%) with names of 40. If there are too few, `plan` says how many more are needed.
 
+## If a block can't be read
+`split` first reads every block that has to move. If one gives a disk error, it refuses and changes
+nothing, and gives that block's number, as in the report, and a path of its file. This comes after
+every other reason to refuse, and `plan` doesn't look for it.
+
+**A block that only fails once the split has begun still locks up the volume.** `split` and each
+`resume` stop there and name the block, and no command abandons a split. So `list` and `cat` refuse
+even the healthy files, and any later volumes, until that block can be read and `resume` has finished.
+
 ## What `check` says
 Each volume gets a line that calls it sound or damaged. After any damage, `check` says `the image is
 damaged` on standard error, and exits with 1.
@@ -201,7 +210,9 @@ blocks. The *plan* is the boundary, the moves, and new tables for each half.
 - No bytes can make the readers of headers and catalogs index out of range or overflow.
 
 **Proved of the writes**
-- `split` writes nothing until it has found the paths, checked the padding and made its whole plan.
+- `split` writes nothing until it has found the paths, checked the padding, made its whole plan
+  and passed its check for unreadable blocks. That this check reads every block that has to move is
+  only tested.
 - Splitting a volume or resuming its split writes only to the blocks that its header gives it, and
   doesn't create, shorten, remove or rename any file. But `resume` visits each of the image's
   volumes, and writes its header again even if it has no split to finish.
@@ -227,6 +238,8 @@ blocks. The *plan* is the boundary, the moves, and new tables for each half.
   the same room, and that `resume` finishes a split that began before volsplit had `--keep`.
 - That a split which has succeeded is refused if it's run again, and that `resume` finishes one with
   no files for the client.
+- That an unreadable block is named, before a split or during one, and comes after the other
+  refusals. This uses a simulated disk.
 - That a request is refused only for the reasons above, and which paths or how many missing blocks
   the refusal names.
 - That the volume you name is the one that's used, that one which is cut short is refused, that a

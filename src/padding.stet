@@ -15,19 +15,29 @@ pub fn check(source: Volume, contents: Catalog) {
   each_stray(source, contents, file => fail Refusal.wrong_padding(contents.path_of_file(file)))
 }
 
-// Passes on the index of each file that has stray bytes after its end.
+// Passes on the index of each file that has stray bytes after its end. If a block can't be read, it
+// goes through the rest before it fails, so that this doesn't hide their stray bytes.
 pub fn each_stray<E>(
   source: Volume,
   contents: Catalog,
   visit: fn(u32) fails E | io.Error | Damage,
 ) {
   tails = find_tails(contents)
-  source.read_blocks(tails.map(tail => tail.block), (first, bytes) => {
-    for i in 0..bytes.size / block_size {
-      tail = tails[first + i]
-      if not is_padded(bytes[i * block_size..][..block_size], tail.used_bytes) { visit(tail.file) }
-    }
-  })
+  var unread: io.Error? = none
+  source.read_blocks(
+    tails.map(tail => tail.block),
+    (_, cause) => { unread = cause },
+    (first, bytes) => {
+      for i in 0..bytes.size / block_size {
+        tail = tails[first + i]
+        if not is_padded(bytes[i * block_size..][..block_size], tail.used_bytes) {
+          visit(tail.file)
+        }
+      }
+    },
+  )
+
+  if unread is some(cause) { fail cause }
 }
 
 // They're in the volume's order, so that neighbors are read together.

@@ -15,6 +15,7 @@ pub type Refusal =
   | wrong_padding(path: Text)
   | damaged_image
   | no_room(missing_blocks: Int)
+  | unreadable(block: Int, path: Text, cause: Text)
   | unfinished
   | cut_short(cause: Text)
   | report_lost(cause: Text)
@@ -35,6 +36,9 @@ pub fn Refusal.message(self) -> Text {
       "the volume is damaged: the last block of {path} isn't padded with zeros"
     }
     :damaged_image => "the image is damaged"
+    :unreadable(block, path, cause) => {
+      "block {block}, of {path}, has to move but can't be read: {cause}"
+    }
     :unfinished => "a split was interrupted: finish it with `volsplit resume`"
     :cut_short(cause) => "{cause}. Once that's mended, run `volsplit resume`"
     :report_lost(cause) => "the split is done, but its report wasn't printed: {cause}"

@@ -1,6 +1,7 @@
 // Carries out a plan on the image, in steps that can each be done again. FORMAT.md lists them.
 import crc
 import io
+import ./catalog { Catalog }
 import ./damage { Damage }
 import ./exchange { Round }
 import ./handover { Request }
@@ -17,6 +18,9 @@ pub fn split(edit target: Volume, request: Request, client_free: BlockCount) -> 
   // Nothing is written until the paths have been found and the plan has been made and rehearsed.
   claim before io.File.write_at(_, _, _) { handover.mark returned _ and plan.make returned _ }
   claim before io.File.write_at(_, _, _) { padding.check returned _ }
+  claim before io.File.write_at(_, _, _) {
+    any plan.make returned made { refuse_unreadable(_, _, made) returned _ }
+  }
 
   // The plan is for what was asked for, and nothing else.
   claim before plan.make(_, contents, room) {
@@ -29,12 +33,17 @@ pub fn split(edit target: Volume, request: Request, client_free: BlockCount) -> 
   claim never uses files except [files.read, io.File.write_at, io.File.sync]
 
   whole = handover.mark(target.read_catalog(), request)
-  padding.check(target, whole)
+
+  // A last block that can't be read may be one that has to move, which only the plan can tell.
+  var unread: io.Error? = none
+  padding.check(target, whole) catch io.Error(cause) { unread = cause }
 
   // The plan is made from just what the volume will record, so that `resume` makes the same one.
   head = target.header
   marked = tables.encode(whole, head.blocks, head.slot_blocks, head.spare_slot())
   planned = plan.make(marked.header, whole, client_free)
+  refuse_unreadable(target, whole, planned)
+  if unread is some(cause) { fail cause }
   progress = Progress { rounds_done: 0, plan_checksum: checksum_of(planned), client_free }
 
   {
@@ -47,6 +56,21 @@ pub fn split(edit target: Volume, request: Request, client_free: BlockCount) -> 
   }
 
   planned
+}
+
+// A split that has begun can't be abandoned, so such a block would lock up every file.
+fn refuse_unreadable(source: Volume, whole: Catalog, planned: Plan) {
+  var blocks = planned.moves.map(move => move.from)
+  blocks.sort_by_int(block => Int(block))
+  source.read_blocks(
+    blocks,
+    (block, cause) => {
+      index = whole.files.find_where(file => file.blocks.has(u32(block)))
+      path = whole.path_of_file(u32(index else panic("only files' blocks move")))
+      fail Refusal.unreadable(source.start + block, path, cause.unquoted())
+    },
+    (_, _) => {},
+  )
 }
 
 // Finishes a split, if one was interrupted. Returns its plan, unless that had been wiped.
@@ -122,9 +146,15 @@ fn move_blocks(target: Volume, round: Round) {
   proved require can_be_interrupted(round, target.header)
 
   destinations = round.map(move => move.to)
-  target.read_blocks(round.map(move => move.from), (first, bytes) => {
-    target.write_blocks(destinations[first..first + bytes.size / block_size], bytes)
-  })
+  target.read_blocks(
+    round.map(move => move.from),
+    (block, cause) => {
+      fail io.Error { ..cause, path: "{cause.path} (reading block {target.start + block})" }
+    },
+    (first, bytes) => {
+      target.write_blocks(destinations[first..first + bytes.size / block_size], bytes)
+    },
+  )
 }
 
 // Free blocks are erased on both sides, since they may hold what the other side left there.

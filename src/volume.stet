@@ -86,10 +86,14 @@ fn run_end(blocks: [u32], from: Size) -> Size {
   end
 }
 
+pub fn stop_reading(_block: Int, cause: io.Error) { fail cause }
+
 // Passes on the blocks' contents in order, a buffer at a time, with the index of its first block.
+// A block with a disk error goes to on_unreadable, and is passed on as zeros unless that fails.
 pub fn Volume.read_blocks<E>(
   self,
   blocks: [u32],
+  on_unreadable: fn(Int, io.Error) fails E | io.Error | Damage = stop_reading,
   visit: fn(Size, [u8]) fails E | io.Error | Damage,
 ) {
   var buffer = List.filled(min(blocks.size, buffer_blocks) * block_size, u8(0))
@@ -98,12 +102,43 @@ pub fn Volume.read_blocks<E>(
     var at: Size = 0
     while at < batch.size {
       end = run_end(batch, at)
-      @read_run(batch[at], edit buffer[at * block_size..end * block_size])
+      edit run = buffer[at * block_size..end * block_size]
+      @read_run(batch[at], edit run) catch io.Error(cause) {
+        @find_unreadable(batch[at], edit run, cause, on_unreadable)
+      }
+
       at = end
     }
 
     visit(first, buffer[..batch.size * block_size])
   }
+}
+
+// Reading this run has failed, so its blocks are read singly to learn which are at fault.
+fn Volume.find_unreadable<E>(
+  self,
+  first: Int,
+  edit run: [u8],
+  cause: io.Error,
+  on_unreadable: fn(Int, io.Error) fails E | io.Error | Damage,
+) {
+  if run.size == block_size {
+    run.fill(0)
+    on_unreadable(first, cause)
+    return
+  }
+
+  var has_found_any = false
+  for i in 0..run.size / block_size {
+    edit block = run[i * block_size..][..block_size]
+    @read_run(first + i, edit block) catch io.Error(own) {
+      has_found_any = true
+      block.fill(0)
+      on_unreadable(first + i, own)
+    }
+  }
+
+  if not has_found_any { fail cause }
 }
 
 pub fn Volume.write_blocks(self, blocks: [u32], bytes: [u8]) {
