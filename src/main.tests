@@ -251,6 +251,10 @@ test "a command that runs beside a split comes before it or after it" with scena
   })
 }
 
+test "a split that runs beside create comes before it or after it" with scenarios {
+  with_tool(() => check_concurrent("create image tree --free 10", "split image /clients/acme"))
+}
+
 test "an empty argument doesn't hand over the root" with scenarios {
   with_tool(() => {
     _ = run_command("create image tree --free 10")
