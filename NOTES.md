@@ -28,6 +28,7 @@ None.
     `check` count them, even if the split was interrupted and resumed.
 13. Once a split has succeeded, running the same command again changes nothing.
 14. A split never begins if a block that it has to move can't be read.
+15. No command works on an image that `create` is still making.
 
 ## Other rules
 - The client's half is always the upper one, so that mine starts where it did. The other order isn't
@@ -82,6 +83,9 @@ None.
 - `create` never replaces a file, keeps hard links, and refuses symbolic links and special files.
   It doesn't store owners, permissions or times. A name's bytes that aren't UTF-8 are stored as
   private-use characters, and the commands still take the original name.
+- `create` makes the image under a hidden name beside IMAGE, `.IMAGE.*.saving~`, and renames it once
+  it's whole. Until `create` ends, other commands find no such file, or wait at the very end. A second
+  `create` of that name waits. One that's killed leaves the hidden file, which the next one removes.
 - Listings and reports show such bytes, control characters and direction marks as `�`, so two
   different names can look alike there.
 - A split writes zeros over every free block, so a sparse image needs disk space for all of them.

@@ -256,3 +256,4 @@ blocks. The *plan* is the boundary, the moves, and new tables for each half.
   if that happens again during `resume`, by doing what `resume` says. This uses a few small volumes
   of different shapes on a simulated disk, and one real kill.
 - That commands which run at once take turns, and that an unread listing or report holds up none.
+  Until `create` ends, the others wait or find no image.

@@ -4,6 +4,7 @@ import io
 import random
 import ./catalog { Catalog, File, Kind }
 import ./catalog_format
+import ./draft
 import ./layout { BlockCount, block_size }
 import ./refusal { Refusal }
 import ./tables
@@ -15,17 +16,13 @@ const longest_scattered_run = 16
 type Source { contents: Catalog, origins: List<Path> }
 
 pub fn create(image_path: Path, folder: Path, free: BlockCount, seed: u64?) {
-  source = survey(folder)
+  var source = survey(folder)
   load = catalog_format.load(source.contents).with_free(free)
   blocks = BlockCount.of(load.smallest_volume()) else fail Refusal.too_large
 
-  image = io.create_new(image_path, none)
-  fill(image, source, blocks, load.slot_blocks(blocks), seed) catch e {
-    io.remove(image_path)
-    fail e
-  }
-
-  io.sync_parent(image_path)
+  draft.save_new(image_path, image => {
+    fill(image, edit source, blocks, load.slot_blocks(blocks), seed)
+  })
 }
 
 fn survey(folder: Path) -> Source {
@@ -55,12 +52,12 @@ fn survey(folder: Path) -> Source {
 
 fn fill(
   image: io.File,
-  take source: Source,
+  edit source: Source,
   blocks: BlockCount,
   slot_blocks: BlockCount,
   seed: u64?,
 ) {
-  var contents = take source.contents
+  edit contents = source.contents
   order = allocation_order(layout.data_start(slot_blocks), blocks, seed)
   var next: Size = 0
   for edit file in contents.files {

@@ -1,8 +1,8 @@
 // These tests run the real main on a simulated machine.
 import file_details
 import server/scenarios {
-  CommandResult, check_concurrent, main_host, read_file_bytes, run_command, start_command,
-  write_file,
+  CommandResult, check_all_or_nothing, check_concurrent, main_host, read_file_bytes, run_command,
+  start_command, write_file,
 }
 import sim
 
@@ -62,13 +62,28 @@ test "create doesn't replace a file, or follow a link" with scenarios {
   })
 }
 
+fn names_here() -> List<Text> { main_host().run_function(() => io.list_names(".")) }
+
 test "create leaves nothing behind if the volume is too large" with scenarios {
   with_tool(() => {
+    before = names_here()
     expect run_command("create image tree --free 4294967295")
       == refused("a volume can't have more than 4294967295 blocks")
     main_host().edit_disk((edit disk) => { disk.free_bytes = 5000 })
     expect run_command("create image tree --free 0").exit_code == 1
-    expect read_file_bytes("image") is none
+    expect read_file_bytes("image") is none and names_here() == before
+  })
+}
+
+test "an interrupted create leaves a whole image or none, and can be run again" with scenarios {
+  with_tool(() => check_all_or_nothing("create image tree --free 5", reads: ["check image"]))
+}
+
+test "create refuses a name that no new file can have" with scenarios {
+  with_tool(() => {
+    expect run_command("create image/ tree --free 0") == refused("image/: it's a folder")
+    expect run_command("create . tree --free 0") == refused(".: it already exists")
+    expect run_command("create x/image tree --free 0") == refused("x/image: no such file or folder")
   })
 }
 
