@@ -52,8 +52,8 @@ None.
   `--keep`, a path that's both, a held-back file that the client would get, no files for the
   client, stray bytes, no room, an unreadable block that has to move.
 - Of several unreadable blocks that have to move, the refusal gives the lowest. A file's last block
-  that can't be checked for stray bytes stops `plan` with the disk's error, and `split` too if it has
-  none of those reasons to refuse.
+  that can't be checked for stray bytes stops `plan` with the disk's error, and `split` too if it
+  has none of those reasons to refuse.
 - After a disk error in reading several blocks at once, each is read by itself to learn which to
   name. If all of those reads succeed, the command still stops, and names none.
 - The `Held back` section is shown and ordered as `list` does it, and is left out if it's empty.
@@ -80,12 +80,13 @@ None.
 - The volume at which an unfinished split or a disk error stops `check` gets no line. Standard error
   then has that message alone, even if an earlier volume was damaged.
 - To `check`, any bytes after the last volume are one more volume, with no valid header.
+- `create` makes the image under a hidden name beside IMAGE, `.IMAGE.*.saving~`, and renames it once
+  it's whole. Until `create` ends, other commands find no such file, or wait at the very end. A
+  second `create` of that name waits. One that's killed leaves the hidden file, which the next
+  `create` of that name removes.
 - `create` never replaces a file, keeps hard links, and refuses symbolic links and special files.
   It doesn't store owners, permissions or times. A name's bytes that aren't UTF-8 are stored as
   private-use characters, and the commands still take the original name.
-- `create` makes the image under a hidden name beside IMAGE, `.IMAGE.*.saving~`, and renames it once
-  it's whole. Until `create` ends, other commands find no such file, or wait at the very end. A second
-  `create` of that name waits. One that's killed leaves the hidden file, which the next one removes.
 - Listings and reports show such bytes, control characters and direction marks as `�`, so two
   different names can look alike there.
 - A split writes zeros over every free block, so a sparse image needs disk space for all of them.

@@ -38,7 +38,8 @@ step, or can't print.
         client: /clients/acme/logo
 
 The client's volume is the blocks on the report's client line, here 94-176, and needs nothing else.
-Another client's volume may come right after it, so copy exactly those blocks:
+Another client's volume may come right after it, so copy exactly those blocks. These steps read them
+from report.txt, which has to be the report of this split:
 
     blocks=$(sed -n 's/^Volume [0-9]* (client): blocks \([0-9-]*\),.*/\1/p' report.txt)
     first=${blocks%-*} last=${blocks#*-}
@@ -151,7 +152,8 @@ every other reason to refuse, and `plan` doesn't look for it.
 
 **A block that only fails once the split has begun still locks up the volume.** `split` and each
 `resume` stop there and name the block, and no command abandons a split. So `list` and `cat` refuse
-even the healthy files, and any later volumes, until that block can be read and `resume` has finished.
+even the healthy files, and any later volumes, until that block can be read and `resume` has
+finished.
 
 ## What `check` says
 Each volume gets a line that calls it sound or damaged. After any damage, `check` says `the image is
@@ -240,6 +242,7 @@ blocks. The *plan* is the boundary, the moves, and new tables for each half.
   no files for the client.
 - That an unreadable block is named, before a split or during one, and comes after the other
   refusals. This uses a simulated disk.
+- That the steps above for cutting out the client's volume copy just its blocks.
 - That a request is refused only for the reasons above, and which paths or how many missing blocks
   the refusal names.
 - That the volume you name is the one that's used, that one which is cut short is refused, that a
