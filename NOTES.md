@@ -8,27 +8,23 @@ None.
    contents. It's on the other side too only if it's a folder that leads to something there.
 2. Either half works with the other one gone: nothing in it points outside it, and its free map is
    exact.
-3. Of the boundaries where both halves fit, mine leaves the fewest data blocks on the wrong side.
-   The client's half fits only if it has the free blocks that I asked for. I'm told that they don't
-   fit only if there's no such boundary.
+3. The client's volume ends up with at least the free blocks that I asked for, as the report and
+   `check` count them. Of the boundaries where both halves fit with those, mine leaves the fewest
+   data blocks on the wrong side. I'm told that they don't fit only if there's no such boundary.
 4. The split needs no space outside the volume, and holds only a small buffer of data in memory.
 5. A split that's refused changes nothing. One that's interrupted, even by a power cut, loses
-   nothing, and can be finished.
+   nothing and can be finished, even if an earlier release began it. It then holds back the same
+   paths, and leaves the client the same free blocks, as it would have without the interruption.
 6. The client gets none of my files' names or contents, even in free blocks, and I keep none of
-   theirs.
+   theirs. So their volume never has a held-back file under any name, nor anything left over from
+   one, and has a held-back folder only where that leads to a FOLDER.
 7. `check` calls a volume sound only if both headers, its tables and all its files are.
 8. Damage to one file, or to one volume's tables, never hides damage elsewhere from `check`, and it
    names no undamaged file.
 9. `check` changes nothing.
-10. The client's volume never has a held-back file under any name, nor anything left over from one.
-    It has a held-back folder only where that leads to a FOLDER.
-11. An interrupted split, once resumed, holds back exactly what it would have without the
-    interruption.
-12. The client's volume ends up with at least the free blocks that I asked for, as the report and
-    `check` count them, even if the split was interrupted and resumed.
-13. Once a split has succeeded, running the same command again changes nothing.
-14. A split never begins if a block that it has to move can't be read.
-15. No command works on an image that `create` is still making.
+10. Once a split has succeeded, running the same command again changes nothing.
+11. A split never begins if a block that it has to move can't be read.
+12. No command works on an image that `create` is still making.
 
 ## Other rules
 - The client's half is always the upper one, so that mine starts where it did. The other order isn't
@@ -66,7 +62,6 @@ None.
   `resume` prints the report too, unless only the last step was left. It also mends a damaged copy of
   a header. It doesn't read the tables of a volume that has no split to finish, so damage there is
   left for `check` to report.
-- `resume` finishes a split that gives the client no files, if an earlier release began it.
 - A release from before `--client-free` can't resume a split that was given more than 0. It finds no
   valid header there, and leaves that volume alone.
 - If there's no split to finish, `resume` says so, gives the number of volumes and exits with 0. A
