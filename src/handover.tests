@@ -1,28 +1,8 @@
 // Holds things back with the real command.
-import file_details
-import io
 import random
-import system
-import server/scenarios { CommandResult, main_host, read_file_bytes, run_command, write_file }
-import ./main as program
-
-// Makes an image of the files, each of which is its contents and then its names.
-fn with_image(files: [List<Text>], free: Int, layout: Str = "", scene: fn()) {
-  scenarios.run(program.main, autostart: false, () => {
-    for file in files {
-      first = file[1]
-      for name in file[1..] { write_file("tree{name}", file[0]) }
-      main_host().run_function(() => {
-        for name in file[2..] {
-          io.remove(system.any_path("tree{name}"))
-          file_details.make_hard_link(system.any_path("tree{first}"), system.any_path("tree{name}"))
-        }
-      })
-    }
-
-    expect run_command("create image tree --free {free} {layout}") == CommandResult {}
-    scene()
-  })
+import server/scenarios { run_command, write_file }
+import ./testing/commands {
+  expect_stopped, no_files, printed, read_image, refused, with_image, wrong_command_line,
 }
 
 const acme: List<List<Text>> = [
@@ -41,18 +21,6 @@ const linked: List<List<Text>> = [
   ["pay\n", "/office/payroll"],
   ["a logo\n", "/office/logo", "/clients/acme/logo"],
 ]
-
-// Both `plan` and `split` have to end this way, and change nothing.
-fn expect_stopped(arguments: Str, exit_code: u8, message: Str) {
-  before = read_file_bytes("image")
-  for command in ["plan", "split"] {
-    result = run_command("{command} image {arguments}")
-    expect result.exit_code == exit_code and result.stdout == ""
-    expect result.stderr == "volsplit: {message}\n"
-  }
-
-  expect read_file_bytes("image") == before
-}
 
 fn listed(number: Int) -> Text {
   lines =
@@ -83,18 +51,18 @@ test "the nearest instruction decides a path, whatever the order of the argument
 test "a --keep that names nothing is refused" with scenarios {
   with_image(acme, 6, () => {
     for path in ["/acme/interal", "/acme/../acme/.env", "/acme/keys/..", "acme/.env/x", "/acme/*"] {
-      expect_stopped("/acme --keep {path}", 1, "the volume has no file or folder {path}")
+      expect_stopped("/acme --keep {path}", refused("the volume has no file or folder {path}"))
     }
 
-    expect_stopped("/acme --keep ''", 2, "--keep: can't be empty (see --help)")
+    expect_stopped("/acme --keep ''", wrong_command_line("--keep: can't be empty"))
   })
 }
 
 test "so is one that's also a FOLDER" with scenarios {
   with_image(acme, 6, () => {
     message = "is both handed over and held back"
-    expect_stopped("/acme /acme/keys --keep acme/keys/", 1, "acme/keys/ {message}")
-    expect_stopped("/ --keep .", 1, ". {message}")
+    expect_stopped("/acme /acme/keys --keep acme/keys/", refused("acme/keys/ {message}"))
+    expect_stopped("/ --keep .", refused(". {message}"))
   })
 }
 
@@ -103,8 +71,7 @@ test "a held-back file isn't copied to the client under another name" with scena
     for path in ["/office", "/office/logo", "/"] {
       expect_stopped(
         "/clients/acme --keep {path}",
-        1,
-        "/office/logo is held back, but the client would get it as /clients/acme/logo",
+        refused("/office/logo is held back, but the client would get it as /clients/acme/logo"),
       )
     }
 
@@ -127,8 +94,7 @@ test "of several such names, the first in list's order are given" with scenarios
     9,
     () => expect_stopped(
       "/theirs --keep /mine",
-      1,
-      "/mine/deep/x is held back, but the client would get it as /theirs/sub/y",
+      refused("/mine/deep/x is held back, but the client would get it as /theirs/sub/y"),
     ),
   )
 }
@@ -161,8 +127,6 @@ test "those paths are shown and ordered as list does it" with scenarios {
       == ["/c/a.b", "/c/a/", "/c/a0", "/c/ab/x", "/c/b", "/c/b c", "/c/\u{fffd}"]
   })
 }
-
-fn printed(stdout: Str) -> CommandResult { CommandResult { stdout } }
 
 test "a pattern may match nothing, and never holds back a FOLDER itself" with scenarios {
   with_image(acme, 6, () => {
@@ -235,19 +199,17 @@ test "a pattern holds back what it matches outside every FOLDER too" with scenar
     6,
     () => expect_stopped(
       "/clients/acme --keep-name off*",
-      1,
-      "/office/logo is held back, but the client would get it as /clients/acme/logo",
+      refused("/office/logo is held back, but the client would get it as /clients/acme/logo"),
     ),
   )
 }
 
 test "a pattern that's empty or has a slash is a wrong command line" with scenarios {
   with_image(acme, 6, () => {
-    expect_stopped("/acme --keep-name ''", 2, "--keep-name: can't be empty (see --help)")
+    expect_stopped("/acme --keep-name ''", wrong_command_line("--keep-name: can't be empty"))
     expect_stopped(
       "/acme --keep-name keys/*",
-      2,
-      "--keep-name: is for one name, so it can't have a slash (see --help)",
+      wrong_command_line("--keep-name: is for one name, so it can't have a slash"),
     )
   })
 }
@@ -257,8 +219,7 @@ test "--shared keep holds back the client's names of a shared file, and copies n
   with_image(linked, 4, () => {
     expect_stopped(
       "/clients/acme --shared copy",
-      1,
-      "the halves don't both fit: they need 1 more block",
+      refused("the halves don't both fit: they need 1 more block"),
     )
     report =
       run_command("split image /clients/acme --shared keep {each("", "--keep /office")}").stdout
@@ -287,13 +248,11 @@ test "--shared is copy or keep" with scenarios {
     expect run_command("plan image /clients --shared copy") == run_command("plan image /clients")
     expect_stopped(
       "/clients --shared {each("Keep", "move", "''")}",
-      2,
-      "--shared has to be one of copy, keep (see --help)",
+      wrong_command_line("--shared has to be one of copy, keep"),
     )
     expect_stopped(
       "/clients --shared keep --shared copy",
-      2,
-      "--shared: can't be both (see --help)",
+      wrong_command_line("--shared: can't be both"),
     )
   })
 }
@@ -315,12 +274,12 @@ const six_files: List<List<Text>> = [
 ]
 
 const misplaced_keep = "--keep and --keep-name can't come between IMAGE and a FOLDER: "
-  + "each path or pattern needs its own option (see --help)"
+  + "each path or pattern needs its own option"
 
 test "a second path after --keep isn't handed over" with scenarios {
   with_image(six_files, 40, () => {
-    expect_stopped("/acme --keep /acme/internal /office", 2, misplaced_keep)
-    expect_stopped("--keep-name=internal --moves -- /acme", 2, misplaced_keep)
+    expect_stopped("/acme --keep /acme/internal /office", wrong_command_line(misplaced_keep))
+    expect_stopped("--keep-name=internal --moves -- /acme", wrong_command_line(misplaced_keep))
   })
 }
 
@@ -357,9 +316,9 @@ test "only --keep and --keep-name between IMAGE and a FOLDER make the order matt
   last_folder_at = words.find_last_where(word => folders.has(word)) else never
   is_wrong = words[image_at..last_folder_at].any(word => word.starts_with("--keep"))
   with_image(six_files, 40, () => {
-    before = read_file_bytes("image")
+    before = read_image()
     expected = if is_wrong {
-      CommandResult { exit_code: 2, stderr: "volsplit: {misplaced_keep}\n" }
+      wrong_command_line(misplaced_keep)
     } else {
       printed(run_command("plan image {(folders + chosen).join(" ")}").stdout)
     }
@@ -368,11 +327,9 @@ test "only --keep and --keep-name between IMAGE and a FOLDER make the order matt
       expect run_command("{command} {words.join(" ")}") == expected
     }
 
-    expect (read_file_bytes("image") == before) == is_wrong
+    expect (read_image() == before) == is_wrong
   })
 }
-
-const no_files = "the client would get no files"
 
 test "running a split twice doesn't split twice" with scenarios {
   with_image(six_files, 40, "--scatter 1", () => {
@@ -391,7 +348,7 @@ test "running a split twice doesn't split twice" with scenarios {
         /acme/internal/
 
       """)
-    expect run_command(again) == CommandResult { exit_code: 1, stderr: "volsplit: {no_files}\n" }
+    expect run_command(again) == refused(no_files)
 
     // An empty file is enough.
     expect run_command("split image /beta") == printed("""
@@ -415,9 +372,9 @@ test "running a split twice doesn't split twice" with scenarios {
 
 test "no files is a reason that comes before stray bytes and lack of room" with scenarios {
   with_image(six_files, 40, () => {
-    expect_stopped("/office --keep-name * --client-free 1000", 1, no_files)
-    write_file("image", (read_file_bytes("image") else []).replace("pay\n\0", "pay\n?"))
-    expect_stopped("/office --keep-name *", 1, no_files)
+    expect_stopped("/office --keep-name * --client-free 1000", refused(no_files))
+    write_file("image", read_image().replace("pay\n\0", "pay\n?"))
+    expect_stopped("/office --keep-name *", refused(no_files))
     expect run_command("plan image /office").stderr.contains("isn't padded with zeros")
   })
 }

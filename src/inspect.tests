@@ -1,13 +1,13 @@
 // Runs the real `check` on damaged images.
 import random
 import system { FakeDisk }
-import server/scenarios { CommandResult, main_host, read_file_bytes, run_command, write_file }
+import server/scenarios { CommandResult, main_host, run_command, write_file }
 import ./catalog { Kind }
 import ./header { Header, Phase, Progress }
 import ./tables
-import ./main as program
-
-fn read_image() -> List<u8> { read_file_bytes("image") else panic("there's no image") }
+import ./testing/commands {
+  as_output, changes_tried, damaged, printed, read_image, refused, with_image, with_machine,
+}
 
 // Flips the lowest bit of each block's first byte.
 fn flip(blocks: [Size]) {
@@ -16,34 +16,27 @@ fn flip(blocks: [Size]) {
   write_file("image", image)
 }
 
-fn printed(lines: [Text]) -> CommandResult {
-  CommandResult { stdout: lines.map(line => "{line}\n").join("") }
-}
-
-fn stopped(lines: [Text], message: Str) -> CommandResult {
-  CommandResult { ..printed(lines), exit_code: 1, stderr: "volsplit: {message}\n" }
-}
-
-fn damaged(lines: [Text]) -> CommandResult { stopped(lines, "the image is damaged") }
-
 // The owner's files end up in blocks 6 and 7 of the image, and the client's in 12 and 13.
 fn with_handover(scene: fn()) {
-  scenarios.run(program.main, autostart: false, () => {
-    write_file("tree/office/payroll", "pay\n")
-    write_file("tree/office/rates", "rates\n")
-    write_file("tree/acme/orders", "orders\n")
-    write_file("tree/acme/plans", "plans\n")
-    expect run_command("create image tree --free 6") == CommandResult {}
-    expect run_command("split image /acme") == printed([
-      "Boundary: block 8",
-      "Volume 1 (kept): blocks 0-7, 2 files in 2 blocks, 2 free",
-      "Volume 2 (client): blocks 8-13, 2 files in 2 blocks, 0 free",
-      "Blocks moved: 2",
-      "  from the wrong side: 2",
-      "  out of the way of the client's tables: 0",
-      "  copied for files with names on both sides: 0",
-      "Files with names on both sides: 0",
-    ])
+  files: List<List<Text>> = [
+    ["pay\n", "/office/payroll"],
+    ["rates\n", "/office/rates"],
+    ["orders\n", "/acme/orders"],
+    ["plans\n", "/acme/plans"],
+  ]
+
+  with_image(files, 6, () => {
+    expect run_command("split image /acme") == printed("""
+      Boundary: block 8
+      Volume 1 (kept): blocks 0-7, 2 files in 2 blocks, 2 free
+      Volume 2 (client): blocks 8-13, 2 files in 2 blocks, 0 free
+      Blocks moved: 2
+        from the wrong side: 2
+        out of the way of the client's tables: 0
+        copied for files with names on both sides: 0
+      Files with names on both sides: 0
+
+      """)
 
     scene()
   })
@@ -51,40 +44,43 @@ fn with_handover(scene: fn()) {
 
 test "both halves of a split are sound, and so is a volume whose split was refused" with scenarios {
   with_handover(() => {
-    expect run_command("check image") == printed([
-      "volume 1 is sound: blocks 0-7, 2 files in 2 blocks, 2 free",
-      "volume 2 is sound: blocks 8-13, 2 files in 2 blocks, 0 free",
-    ])
+    expect run_command("check image") == printed("""
+      volume 1 is sound: blocks 0-7, 2 files in 2 blocks, 2 free
+      volume 2 is sound: blocks 8-13, 2 files in 2 blocks, 0 free
+
+      """)
 
     expect run_command("create tight tree --free 3") == CommandResult {}
     expect run_command("split tight /acme")
-      == stopped([], "the halves don't both fit: they need 1 more block")
+      == refused("the halves don't both fit: they need 1 more block")
     expect run_command("check tight")
-      == printed(["volume 1 is sound: blocks 0-10, 4 files in 4 blocks, 3 free"])
+      == printed("volume 1 is sound: blocks 0-10, 4 files in 4 blocks, 3 free\n")
   })
 }
 
 test "damage to one of the owner's files doesn't hide the client's" with scenarios {
   with_handover(() => {
     flip([6, 12, 13])
-    expect run_command("check image") == damaged([
-      "volume 1 is damaged: blocks 0-7, 2 files in 2 blocks, 2 free",
-      "  contents: /office/payroll",
-      "volume 2 is damaged: blocks 8-13, 2 files in 2 blocks, 0 free",
-      "  contents: /acme/orders",
-      "  contents: /acme/plans",
-    ])
+    expect run_command("check image") == damaged("""
+      volume 1 is damaged: blocks 0-7, 2 files in 2 blocks, 2 free
+        contents: /office/payroll
+      volume 2 is damaged: blocks 8-13, 2 files in 2 blocks, 0 free
+        contents: /acme/orders
+        contents: /acme/plans
+
+      """)
   })
 }
 
 test "nor does damage to the owner's tables" with scenarios {
   with_handover(() => {
     flip([2, 13])
-    expect run_command("check image") == damaged([
-      "volume 1 is damaged: its tables don't match their checksum",
-      "volume 2 is damaged: blocks 8-13, 2 files in 2 blocks, 0 free",
-      "  contents: /acme/plans",
-    ])
+    expect run_command("check image") == damaged("""
+      volume 1 is damaged: its tables don't match their checksum
+      volume 2 is damaged: blocks 8-13, 2 files in 2 blocks, 0 free
+        contents: /acme/plans
+
+      """)
   })
 }
 
@@ -93,11 +89,12 @@ test "one bad copy of a header is damage, until resume mends it" with scenarios 
     sound = run_command("check image")
     block = each(8, 9)
     flip([block])
-    expect run_command("check image") == damaged([
-      "volume 1 is sound: blocks 0-7, 2 files in 2 blocks, 2 free",
-      "volume 2 is damaged: blocks 8-13, 2 files in 2 blocks, 0 free",
-      "  header: block {block}, which `volsplit resume` mends",
-    ])
+    expect run_command("check image") == damaged("""
+      volume 1 is sound: blocks 0-7, 2 files in 2 blocks, 2 free
+      volume 2 is damaged: blocks 8-13, 2 files in 2 blocks, 0 free
+        header: block {block}, which `volsplit resume` mends
+
+      """)
 
     expect run_command("resume image").exit_code == 0
     expect run_command("check image") == sound
@@ -105,12 +102,12 @@ test "one bad copy of a header is damage, until resume mends it" with scenarios 
 }
 
 test "a file that's no image is a damaged volume" with scenarios {
-  scenarios.run(program.main, autostart: false, () => {
+  with_machine(() => {
     write_file("letter.txt", each("This is no image.\n", ""))
     expect run_command("check letter.txt")
-      == damaged(["volume 1 is damaged: it has no valid header"])
+      == damaged("volume 1 is damaged: it has no valid header\n")
     expect run_command("list letter.txt")
-      == stopped([], "the volume is damaged: it has no valid header")
+      == refused("the volume is damaged: it has no valid header")
   })
 }
 
@@ -296,27 +293,27 @@ fn draw_image(ending: Ending, edit rng: random.Rng) -> CommandResult {
   expected = match ending {
     :nothing => {
       if lines.any(line => line.contains(" is damaged: ")) {
-        damaged(lines)
+        damaged(as_output(lines))
       } else {
-        printed(lines)
+        printed(as_output(lines))
       }
     }
     :no_header => {
       var bytes = ModelVolume { ..last, headers: :same }.bytes(edit rng)
       for block in 0..2 { bytes[block * 4096 + rng.below(48)] ^= 1 }
       image.extend((bytes + unreached).first_items([1, 4096, 1 << 20][rng.below(3)]))
-      damaged(lines + ["volume {count + 1} is damaged: it has no valid header"])
+      damaged(as_output(lines + ["volume {count + 1} is damaged: it has no valid header"]))
     }
     :cut_short => {
       bytes = last.bytes(edit rng)
       image.extend(bytes[..rng.between(8192, bytes.size - 1)])
-      damaged(lines + ["volume {count + 1} is damaged: the image ends before it does"])
+      damaged(as_output(lines + ["volume {count + 1} is damaged: the image ends before it does"]))
     }
     :exchanging | :wiping => {
       progress = Progress { rounds_done: 0, plan_checksum: 0 }
       phase: Phase = if ending is :wiping { :wiping } else { :exchanging(progress) }
       image.append(last.bytes(edit rng, phase) + unreached)
-      stopped(lines, "a split was interrupted: finish it with `volsplit resume`")
+      refused("a split was interrupted: finish it with `volsplit resume`", as_output(lines))
     }
   }
 
@@ -324,11 +321,9 @@ fn draw_image(ending: Ending, edit rng: random.Rng) -> CommandResult {
   expected
 }
 
-fn changes_tried() -> Int { main_host().edit_disk((edit disk) => disk.changes_tried) }
-
 test "check reports just the damage that was done, and changes nothing" (seed: u64) with scenarios {
   var rng = random.new(seed)
-  scenarios.run(program.main, autostart: false, () => {
+  with_machine(() => {
     for ending in Ending.all {
       expected = draw_image(ending, edit rng)
       before = (read_image(), changes_tried())
@@ -341,7 +336,7 @@ test "check reports just the damage that was done, and changes nothing" (seed: u
 test "resume mends each header that check says it will, whatever else is damaged" (seed: u64)
     with scenarios {
   var rng = random.new(seed)
-  scenarios.run(program.main, autostart: false, () => {
+  with_machine(() => {
     for ending in [Ending.nothing, :no_header, :cut_short] {
       before = draw_image(ending, edit rng).stdout
       _ = run_command("resume image")
@@ -358,9 +353,9 @@ test "a volume that isn't being split has nothing that's marked as held back" wi
   made = tables.encode(contents, 4, 1, 0)
   var image = concat([made.header.encode(), made.header.encode(), made.bytes])
   image.grow_to(4 * 4096, 0)
-  scenarios.run(program.main, autostart: false, () => {
+  with_machine(() => {
     write_file("image", image)
     expect run_command("check image")
-      == damaged(["volume 1 is damaged: an entry is neither a file nor a folder"])
+      == damaged("volume 1 is damaged: an entry is neither a file nor a folder\n")
   })
 }

@@ -5,31 +5,15 @@ import server/scenarios {
   start_command, write_file,
 }
 import sim
+import ./testing/commands { damaged, read_image, refused, run_with_output_closed, with_tree }
 
-// Runs a test's commands on a machine with a folder to make volumes from. Its logo has two names.
-fn with_tool(scene: fn()) {
-  scenarios.run(main, autostart: false, () => {
-    write_file("tree/clients/acme/plan", "acme's plan\n".repeat(1000))
-    write_file("tree/clients/acme/logo", "a logo")
-    write_file("tree/clients/zeta/empty", "")
-    write_file("tree/payroll", "our payroll\n".repeat(1000))
-    main_host().run_function(() => {
-      file_details.make_hard_link("tree/clients/acme/logo", "tree/logo")
-    })
-
-    scene()
-  })
-}
-
-fn refused(message: Str) -> CommandResult {
-  CommandResult { exit_code: 1, stderr: "volsplit: {message}\n" }
-}
-
-fn damaged(stdout: Str) -> CommandResult {
-  CommandResult { ..refused("the image is damaged"), stdout }
-}
-
-fn image_bytes() -> List<u8> { read_file_bytes("image") else panic("there's no image") }
+// The logo has two names.
+const two_clients: List<List<Text>> = [
+  ["acme's plan\n".repeat(1000), "/clients/acme/plan"],
+  ["a logo", "/clients/acme/logo", "/logo"],
+  ["", "/clients/zeta/empty"],
+  ["our payroll\n".repeat(1000), "/payroll"],
+]
 
 const whole_listing = """
   /clients/
@@ -44,18 +28,18 @@ const whole_listing = """
   """
 
 test "a new volume has the folder's paths, and stores a linked file once" with scenarios {
-  with_tool(() => {
+  with_tree(two_clients, () => {
     expect run_command("create image tree --free 5 {each("", "--scatter 1")}") == CommandResult {}
     expect run_command("list image") == CommandResult { stdout: whole_listing }
-    expect image_bytes().size == (4 + 7 + 5) * 4096
+    expect read_image().size == (4 + 7 + 5) * 4096
   })
 }
 
 test "create doesn't replace a file, or follow a link" with scenarios {
-  with_tool(() => {
+  with_tree(two_clients, () => {
     write_file("image", "precious")
     expect run_command("create image tree --free 0") == refused("image: it already exists")
-    expect image_bytes() == "precious".bytes
+    expect read_image() == "precious".bytes
     main_host().run_function(() => file_details.make_symlink("payroll", "tree/link"))
     expect run_command("create other tree --free 0")
       == refused("link is neither a regular file nor a folder")
@@ -65,7 +49,7 @@ test "create doesn't replace a file, or follow a link" with scenarios {
 fn names_here() -> List<Text> { main_host().run_function(() => io.list_names(".")) }
 
 test "create leaves nothing behind if the volume is too large" with scenarios {
-  with_tool(() => {
+  with_tree(two_clients, () => {
     before = names_here()
     expect run_command("create image tree --free 4294967295")
       == refused("a volume can't have more than 4294967295 blocks")
@@ -76,11 +60,13 @@ test "create leaves nothing behind if the volume is too large" with scenarios {
 }
 
 test "an interrupted create leaves a whole image or none, and can be run again" with scenarios {
-  with_tool(() => check_all_or_nothing("create image tree --free 5", reads: ["check image"]))
+  with_tree(two_clients, () => check_all_or_nothing("create image tree --free 5", reads: [
+    "check image",
+  ]))
 }
 
 test "create refuses a name that no new file can have" with scenarios {
-  with_tool(() => {
+  with_tree(two_clients, () => {
     expect run_command("create image/ tree --free 0") == refused("image/: it's a folder")
     expect run_command("create . tree --free 0") == refused(".: it already exists")
     expect run_command("create x/image tree --free 0") == refused("x/image: no such file or folder")
@@ -88,7 +74,7 @@ test "create refuses a name that no new file can have" with scenarios {
 }
 
 test "what isn't an image is refused" with scenarios {
-  with_tool(() => {
+  with_tree(two_clients, () => {
     expect run_command("list x") == refused("x: no such file or folder")
     expect run_command("list tree/payroll")
       == refused("the volume is damaged: it has no valid header")
@@ -97,7 +83,7 @@ test "what isn't an image is refused" with scenarios {
 }
 
 test "cat prints a file exactly" with scenarios {
-  with_tool(() => {
+  with_tree(two_clients, () => {
     _ = run_command("create image tree --free 5 --scatter 1")
     expect run_command("cat image /payroll")
       == CommandResult { stdout: "our payroll\n".repeat(1000) }
@@ -108,10 +94,10 @@ test "cat prints a file exactly" with scenarios {
 }
 
 test "an image can hold several volumes" with scenarios {
-  with_tool(() => {
+  with_tree(two_clients, () => {
     _ = run_command("create image tree --free 5")
     _ = run_command("create acme tree/clients/acme --free 0")
-    write_file("image", image_bytes() + (read_file_bytes("acme") else []))
+    write_file("image", read_image() + (read_file_bytes("acme") else []))
     expect run_command("check image").stdout.lines() == [
       "volume 1 is sound: blocks 0-15, 4 files in 7 blocks, 5 free",
       "volume 2 is sound: blocks 16-23, 2 files in 4 blocks, 0 free",
@@ -123,9 +109,9 @@ test "an image can hold several volumes" with scenarios {
 }
 
 test "damaged contents are noticed" with scenarios {
-  with_tool(() => {
+  with_tree(two_clients, () => {
     _ = run_command("create image tree --free 5")
-    write_file("image", image_bytes().replace("a logo", "a lego"))
+    write_file("image", read_image().replace("a logo", "a lego"))
     expect run_command("check image") == damaged("""
       volume 1 is damaged: blocks 0-15, 4 files in 7 blocks, 5 free
         contents: /clients/acme/logo
@@ -137,7 +123,7 @@ test "damaged contents are noticed" with scenarios {
 }
 
 test "bytes after a file's end are damage, which a split doesn't hand over" with scenarios {
-  with_tool(() => {
+  with_tree(two_clients, () => {
     _ = run_command("create image tree --free 5")
     (path, at) = each(
       ("/logo", 4 * 4096 + 6),
@@ -146,7 +132,7 @@ test "bytes after a file's end are damage, which a split doesn't hand over" with
       ("/payroll", 8 * 4096 + 12000),
     )
 
-    var image = image_bytes()
+    var image = read_image()
     image[at..at + 11].copy_from("OUR PAYROLL")
     write_file("image", image)
     other_name = if path == "/logo" { "  padding: /clients/acme/logo\n" } else { "" }
@@ -160,15 +146,15 @@ test "bytes after a file's end are damage, which a split doesn't hand over" with
         == refused("the volume is damaged: the last block of {path} isn't padded with zeros")
     }
 
-    expect image_bytes() == image
+    expect read_image() == image
     expect run_command("cat image /logo") == CommandResult { stdout: "a logo" }
   })
 }
 
 test "a file that was damaged before a split is still reported after it" with scenarios {
-  with_tool(() => {
+  with_tree(two_clients, () => {
     _ = run_command("create image tree --free 5")
-    write_file("image", image_bytes().replace("a logo", "a lego"))
+    write_file("image", read_image().replace("a logo", "a lego"))
     expect run_command("split image /clients/acme").exit_code == 0
     expect run_command("check image") == damaged("""
       volume 1 is damaged: blocks 0-7, 3 files in 4 blocks, 0 free
@@ -199,18 +185,18 @@ const acme_report = """
   """
 
 test "plan reports a split, and changes nothing" with scenarios {
-  with_tool(() => {
+  with_tree(two_clients, () => {
     _ = run_command("create image tree --free 5")
-    before = image_bytes()
+    before = read_image()
     expect run_command("plan image /clients/acme") == CommandResult { stdout: acme_report }
     expect run_command("plan image /clients/acme --moves").stdout.lines()[7..10]
       == ["  block 4 to block 15", "  blocks 5-7 to blocks 12-14", "  blocks 8-10 to blocks 5-7"]
-    expect image_bytes() == before
+    expect read_image() == before
   })
 }
 
 test "a plan needs folders that exist, and room for both halves" with scenarios {
-  with_tool(() => {
+  with_tree(two_clients, () => {
     _ = run_command("create image tree --free 4")
     expect run_command("plan image /clients/acme")
       == refused("the halves don't both fit: they need 1 more block")
@@ -221,7 +207,7 @@ test "a plan needs folders that exist, and room for both halves" with scenarios 
 }
 
 test "split leaves two volumes, which share a linked file's contents" with scenarios {
-  with_tool(() => {
+  with_tree(two_clients, () => {
     _ = run_command("create image tree --free 5")
     expect run_command("split image /clients/acme") == CommandResult { stdout: acme_report }
     expect run_command("list image").stdout.lines()
@@ -235,24 +221,24 @@ test "split leaves two volumes, which share a linked file's contents" with scena
 }
 
 test "a refused split changes nothing" with scenarios {
-  with_tool(() => {
+  with_tree(two_clients, () => {
     _ = run_command("create image tree --free 4")
-    before = image_bytes()
+    before = read_image()
     expect run_command("split image {each("/clients/acme", "/clients/zeta /typo")}").exit_code == 1
-    expect image_bytes() == before
+    expect read_image() == before
     expect run_command("split missing /clients") == refused("missing: no such file or folder")
   })
 }
 
 test "a volume is split without touching its neighbors, and a half can be split again"
     with scenarios {
-  with_tool(() => {
+  with_tree(two_clients, () => {
     _ = run_command("create image tree/clients --free 4")
     _ = run_command("create roomy tree --free 12")
-    other = image_bytes()
+    other = read_image()
     write_file("image", concat([other, read_file_bytes("roomy") else [], other]))
     expect run_command("split image /clients --volume 2").exit_code == 0
-    expect image_bytes().starts_with(other) and image_bytes().ends_with(other)
+    expect read_image().starts_with(other) and read_image().ends_with(other)
     expect run_command("split image /clients/zeta --volume 3").exit_code == 0
     expect run_command("list image --volume 4").stdout
       == "/clients/\n/clients/zeta/\n/clients/zeta/empty\t0\n"
@@ -261,7 +247,7 @@ test "a volume is split without touching its neighbors, and a half can be split 
 }
 
 test "a command that runs beside a split comes before it or after it" with scenarios {
-  with_tool(() => {
+  with_tree(two_clients, () => {
     _ = run_command("create image tree --free 10")
     check_concurrent("split image /clients/acme", each("split image /clients/zeta", "check image"))
   })
@@ -281,7 +267,7 @@ const image_commands: List<Text> = [
 
 // A create that runs out of space has to leave the other command no image to find.
 test "a command that runs beside create comes before it or after it" with scenarios {
-  with_tool(() => {
+  with_tree(two_clients, () => {
     if each(false, true) {
       main_host().edit_disk((edit disk) => { disk.free_bytes = 20_000 })
     }
@@ -291,7 +277,7 @@ test "a command that runs beside create comes before it or after it" with scenar
 }
 
 test "until create ends, a command waits or finds no image" with scenarios {
-  with_tool(() => {
+  with_tree(two_clients, () => {
     (command, operation) = (each(image_commands), each(1..=50))
     (created, paused) = sim.pause_at_file_operation(
       operation,
@@ -315,7 +301,7 @@ test "until create ends, a command waits or finds no image" with scenarios {
 }
 
 test "an empty argument doesn't hand over the root" with scenarios {
-  with_tool(() => {
+  with_tree(two_clients, () => {
     _ = run_command("create image tree --free 10")
     expect run_command("split image ''").exit_code == 2
     expect run_command("list image").stdout == whole_listing
@@ -323,19 +309,17 @@ test "an empty argument doesn't hand over the root" with scenarios {
 }
 
 test "a lost report isn't mistaken for a failed split" with scenarios {
-  with_tool(() => {
+  with_tree(two_clients, () => {
     _ = run_command("create image tree --free 5")
-    process = start_command("split image /clients/acme")
-    process.close_output()
-    expect process.wait_for_exit(1m) == 1
-    expect process.stderr().starts_with("volsplit: the split is done, but")
+    message = run_with_output_closed("split image /clients/acme")
+    expect message.starts_with("volsplit: the split is done, but")
     expect run_command("check image").stdout.count(" is sound: ") == 2
   })
 }
 
 // The client's 40 long names make its slots 3 blocks each, so it needs 8 blocks beside its data.
 test "tables of several blocks count against the free space" with scenarios {
-  with_tool(() => {
+  with_tree(two_clients, () => {
     for i in 0..40 {
       write_file("tree/clients/zeta/{"{i}".pad_end(200, '_')}", "file {i}")
     }

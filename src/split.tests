@@ -5,14 +5,17 @@ import codec
 import crc
 import random
 import server/scenarios {
-  CommandResult, check_concurrent, main_host, power_loss, read_file_bytes, run_command,
-  start_command, write_file,
+  CommandResult, check_concurrent, main_host, power_loss, run_command, write_file,
 }
 import sha256
 import system { Disk, FakeDisk, OpenFile }
 import tasks
 import ./catalog { File, Kind }
 import ./main as program
+import ./testing/commands {
+  as_output, changes_tried, no_files, printed, read_image, refused, run_with_output_closed,
+  with_machine,
+}
 
 const folders: List<Text> = ["/a", "/a/b", "/a/b/c", "/ab", "/d"]
 
@@ -277,8 +280,6 @@ fn Model.draw_picture(self, free: Size, edit rng: random.Rng) -> List<u8> {
   picture
 }
 
-fn read_image() -> List<u8> { read_file_bytes("image") else panic("there's no image") }
-
 // Returns what lies between the neighbors, which mustn't have changed.
 fn Model.read_volume(self) -> List<u8> {
   image = read_image()
@@ -343,7 +344,7 @@ fn Model.check_half(self, half: [u8], client: Bool) {
     }
   }
 
-  expect run_command("list half").stdout == listing.sorted().map(line => "{line}\n").join("")
+  expect run_command("list half").stdout == as_output(listing.sorted())
 }
 
 fn Model.check_split(self, at: Int) {
@@ -351,8 +352,6 @@ fn Model.check_split(self, at: Int) {
   @check_half(image[..at * 4096], false)
   @check_half(image[at * 4096..], true)
 }
-
-const no_files = CommandResult { exit_code: 1, stderr: "volsplit: the client would get no files\n" }
 
 test "a split agrees with the model" (seed: u64) with scenarios {
   var rng = random.new(seed)
@@ -366,24 +365,24 @@ test "a split agrees with the model" (seed: u64) with scenarios {
   }
 
   picture = model.draw_picture(model.overhead(true, most_blocks) + copied + spare, edit rng)
-  scenarios.run(program.main, autostart: false, () => {
+  with_machine(() => {
     before = model.make_image(picture)
     result = run_command(model.split_command())
     if model.first_leak() is some((path, other)) {
-      stderr = "volsplit: {path} is held back, but the client would get it as {other}\n"
-      expect result == CommandResult { exit_code: 1, stderr } and model.read_volume() == before
+      message = "{path} is held back, but the client would get it as {other}"
+      expect result == refused(message) and model.read_volume() == before
       return
     }
 
     if not model.gives_a_file() {
-      expect result == no_files and model.read_volume() == before
+      expect result == refused(no_files) and model.read_volume() == before
       return
     }
 
     (misplaced, at) = model.best_boundary(before) else {
       missing = model.missing_blocks(before.size / 4096).with_noun("more block", "more blocks")
-      stderr = "volsplit: the halves don't both fit: they need {missing}\n"
-      expect result == CommandResult { exit_code: 1, stderr } and model.read_volume() == before
+      message = "the halves don't both fit: they need {missing}"
+      expect result == refused(message) and model.read_volume() == before
       return
     }
 
@@ -435,13 +434,13 @@ test "plan prints what split then does, and each move that it lists is made" (se
   model.client_free = each(0, 7)
   free = model.overhead(true, most_blocks) + model.blocks_on(true) + model.client_free
   picture = model.draw_picture(free, edit rng)
-  scenarios.run(program.main, autostart: false, () => {
+  with_machine(() => {
     _ = model.make_image(picture)
     before = read_image()
     planned = run_command("plan {model.arguments()} --moves")
     expect run_command("{model.split_command()} --moves") == planned
     if not model.gives_a_file() {
-      expect planned == no_files
+      expect planned == refused(no_files)
       return
     }
 
@@ -464,13 +463,13 @@ test "once a split has succeeded, running it again changes nothing" (seed: u64) 
   var rng = random.new(seed)
   model = draw_request(each(false, true), edit rng)
   picture = List.filled(40, u8('.')) + model.draw_picture(0, edit rng) + List.filled(40, u8('.'))
-  scenarios.run(program.main, autostart: false, () => {
+  with_machine(() => {
     _ = model.make_image(picture)
     if run_command(model.split_command()).exit_code != 0 { return }
     after = read_image()
     again = run_command(model.split_command())
     expect again.exit_code == 1 and read_image() == after
-    expect again == no_files or again.stderr.starts_with("volsplit: the volume has no f")
+    expect again == refused(no_files) or again.stderr.starts_with("volsplit: the volume has no f")
   })
 }
 
@@ -492,7 +491,7 @@ const awkward = Shape { extra_slot_blocks: 1, slot: 1, has_neighbors: true }
 test "those two volumes split correctly" with scenarios {
   picture = each(gridlock, crowded)
   model = model_of(picture, each(Shape {}, awkward))
-  scenarios.run(program.main, autostart: false, () => {
+  with_machine(() => {
     (_, at) = model.best_boundary(model.make_image(picture)) else panic("it fits")
     expect run_command(model.split_command()).exit_code == 0
     model.check_split(at)
@@ -510,7 +509,7 @@ fn nothing_to_finish(volumes: Str) -> Text {
 // Goes only by what `resume` says, as a user would. The outcome has to be the same, to the byte, as
 // that of a split that nothing disturbed.
 fn Model.check_recovery(self, picture: Str, disturb: fn()) {
-  scenarios.run(program.main, autostart: false, () => {
+  with_machine(() => {
     _ = @make_image(picture)
     before = read_image()
     expect run_command(@split_command()).exit_code == 0
@@ -562,10 +561,10 @@ fn split_until_failure(changes: Int, command: Str = "split image /a") -> Command
 }
 
 test "resume says so when the split that sent you to it hadn't begun" with scenarios {
-  scenarios.run(program.main, autostart: false, () => {
+  with_machine(() => {
     before = model_of(gridlock).make_image(gridlock)
     expect split_until_failure(0).stderr.contains("run `volsplit resume`")
-    expect run_command("resume image") == CommandResult { stdout: nothing_to_finish("1 volume") }
+    expect run_command("resume image") == printed(nothing_to_finish("1 volume"))
     expect read_image() == before
   })
 }
@@ -612,7 +611,7 @@ test "a split that holds things back survives a kill, a power cut or a failing d
 
 test "resume holds back what the split would have, and reports it" with scenarios {
   model = holding_back()
-  scenarios.run(program.main, autostart: false, () => {
+  with_machine(() => {
     (_, at) = model.best_boundary(model.make_image(crowded)) else panic("it fits")
     planned = run_command("plan {model.arguments()}").stdout
     expect planned.ends_with("""
@@ -639,7 +638,7 @@ test "a split that leaves room survives a kill, a power cut or a failing disk" w
 
 test "resume leaves the room that the split would have, even at the second try" with scenarios {
   model = Model { ..model_of(roomy), client_free: 3 }
-  scenarios.run(program.main, autostart: false, () => {
+  with_machine(() => {
     (_, at) = model.best_boundary(model.make_image(roomy)) else panic("it fits")
     expect run_command("plan image /a").stdout.lines()[2].ends_with(", 1 free")
     planned = run_command("plan {model.arguments()}").stdout
@@ -651,16 +650,8 @@ test "resume leaves the room that the split would have, even at the second try" 
   })
 }
 
-// Returns the message with which the command fails.
-fn run_with_output_closed(command: Str) -> Text {
-  process = start_command(command)
-  process.close_output()
-  expect process.wait_for_exit(1m) == 1
-  process.stderr()
-}
-
 test "a lost report isn't mistaken for a failed resume" with scenarios {
-  scenarios.run(program.main, autostart: false, () => {
+  with_machine(() => {
     _ = model_of(gridlock).make_image(gridlock)
     _ = split_until_failure(20)
     expect run_with_output_closed("resume image").starts_with("volsplit: the split is done, but")
@@ -669,7 +660,7 @@ test "a lost report isn't mistaken for a failed resume" with scenarios {
 }
 
 test "a command that can't print says whether it finished a split" with scenarios {
-  scenarios.run(program.main, autostart: false, () => {
+  with_machine(() => {
     _ = model_of(gridlock).make_image(gridlock)
     _ = split_until_failure(each(0..change_count))
     before = run_command("check image")
@@ -682,7 +673,7 @@ test "a command that can't print says whether it finished a split" with scenario
 
 test "the splits of two volumes in one image are both resumed" with scenarios {
   model = model_of(gridlock, Shape { slot: 1 })
-  scenarios.run(program.main, autostart: false, () => {
+  with_machine(() => {
     before = model.make_image(gridlock)
     _ = run_command("split image /a")
     after = read_image()
@@ -698,7 +689,7 @@ test "the splits of two volumes in one image are both resumed" with scenarios {
 
 test "a command that runs beside a resume comes before it or after it" with scenarios {
   picture = "000........111"
-  scenarios.run(program.main, autostart: false, () => {
+  with_machine(() => {
     _ = model_of(picture).make_image(picture)
     expect split_until_failure(20).exit_code == 1
     check_concurrent("resume image", each("resume image", "split image /d", "check image"))
@@ -706,19 +697,19 @@ test "a command that runs beside a resume comes before it or after it" with scen
 }
 
 test "resume mends either copy of a header" with scenarios {
-  scenarios.run(program.main, autostart: false, () => {
+  with_machine(() => {
     before = model_of(gridlock).make_image(gridlock)
     var image = copy before
     image[each(0, 4096)] ^= 1
     write_file("image", image)
-    expect run_command("resume image") == CommandResult { stdout: nothing_to_finish("1 volume") }
+    expect run_command("resume image") == printed(nothing_to_finish("1 volume"))
     expect read_image() == before
   })
 }
 
 test "a split is resumed even if an earlier volume's tables are damaged" with scenarios {
   model = model_of(gridlock, awkward)
-  scenarios.run(program.main, autostart: false, () => {
+  with_machine(() => {
     (_, at) = model.best_boundary(model.make_image(gridlock)) else panic("it fits")
     var image = read_image()
     image[2 * 4096] ^= 1
@@ -734,7 +725,7 @@ test "a split is resumed even if an earlier volume's tables are damaged" with sc
 }
 
 test "a volume that's half split is refused until it's resumed" with scenarios {
-  scenarios.run(program.main, autostart: false, () => {
+  with_machine(() => {
     _ = model_of(gridlock).make_image(gridlock)
     planned = run_command("plan image /a").stdout
     expect split_until_failure(20).exit_code == 1
@@ -752,7 +743,7 @@ test "a volume that's half split is refused until it's resumed" with scenarios {
 
     expect read_image() == halfway
     expect run_command("resume image").stdout == planned + "Finished the split of volume 1.\n"
-    expect run_command("resume image") == CommandResult { stdout: nothing_to_finish("2 volumes") }
+    expect run_command("resume image") == printed(nothing_to_finish("2 volumes"))
   })
 }
 
@@ -761,7 +752,7 @@ fn image_hash() -> Text { codec.hex(sha256.sha256(read_image())[..8]) }
 
 // The hashes are of the images that volsplit left, halfway and at the end, before it had `--keep`.
 test "a split that an earlier release began is finished as it would have been" with scenarios {
-  scenarios.run(program.main, autostart: false, () => {
+  with_machine(() => {
     _ = model_of(crowded).make_image(crowded)
     expect split_until_failure(20).exit_code == 1
     expect image_hash() == "4664f77e81f3d87b"
@@ -773,7 +764,7 @@ test "a split that an earlier release began is finished as it would have been" w
 // The hashes are of the images that volsplit left, after the first step and at the end, when it
 // still began such splits.
 test "a split that gives the client no files is finished, if it has begun" with scenarios {
-  scenarios.run(program.main, autostart: false, () => {
+  with_machine(() => {
     _ = model_of(gridlock).make_image(gridlock)
     main_host().run_function(() => {
       image = io.open_to_write("image")
@@ -802,7 +793,7 @@ test "a split that gives the client no files is finished, if it has begun" with 
 }
 
 test "a split that was planned differently isn't resumed" with scenarios {
-  scenarios.run(program.main, autostart: false, () => {
+  with_machine(() => {
     _ = model_of(gridlock).make_image(gridlock)
     _ = split_until_failure(20)
     var image = read_image()
@@ -816,11 +807,11 @@ test "a split that was planned differently isn't resumed" with scenarios {
 }
 
 test "change_count is right" with scenarios {
-  scenarios.run(program.main, autostart: false, () => {
+  with_machine(() => {
     _ = model_of(gridlock).make_image(gridlock)
-    before = main_host().edit_disk((edit disk) => disk.changes_tried)
+    before = changes_tried()
     _ = run_command("split image /a")
-    expect main_host().edit_disk((edit disk) => disk.changes_tried) - before == change_count
+    expect changes_tried() - before == change_count
   })
 }
 
@@ -911,10 +902,6 @@ fn main_on_worn_disk() -> u8 {
 }
 
 const disk_error = "the system reported an error"
-
-fn refused(message: Str) -> CommandResult {
-  CommandResult { exit_code: 1, stderr: "volsplit: {message}\n" }
-}
 
 fn refused_to_move(block: Int, path: Str) -> CommandResult {
   refused("block {block}, of {path}, has to move but can't be read: image: {disk_error}")
