@@ -1,8 +1,5 @@
-// Splits generated volumes with the real command, and compares all of the outcome with a model that
-// is written from SPEC.md, README.md and FORMAT.md. Each block's contents say whose it is, so the
-// model finds blocks in an image without reading its tables.
+// Splits volumes with the real command, and compares all of the outcome with the model.
 import codec
-import crc
 import random
 import server/scenarios {
   CommandResult, check_concurrent, main_host, power_loss, run_command, write_file,
@@ -10,348 +7,16 @@ import server/scenarios {
 import sha256
 import system { Disk, FakeDisk, OpenFile }
 import tasks
-import ./catalog { File, Kind }
+import ./catalog { File }
 import ./main as program
 import ./testing/commands {
   as_output, changes_tried, no_files, printed, read_image, refused, run_with_output_closed,
   with_machine,
 }
-
-const folders: List<Text> = ["/a", "/a/b", "/a/b/c", "/ab", "/d"]
-
-data ModelFile { paths: List<Text>, contents: Text }
-
-// How the volume is laid out. With neighbors, it's the second of its image's three.
-data Shape { extra_slot_blocks: Size = 0, slot: header.Slot = 0, has_neighbors: Bool = false }
-
-// The options that hold things back. Each pattern has at most one star.
-data Holds { keeps: List<Text> = [], patterns: List<Text> = [], keeps_shared: Bool = false }
-
-data Model {
-  files: List<ModelFile>,
-  chosen: List<Text>,
-  shape: Shape,
-  holds: Holds = Holds {},
-  client_free: Size = 0,
-}
-
-const label_size = "name-0-0".size  // A long name repeats its label.
-
-fn labeled_blocks(id: Int, count: Size) -> Text {
-  List.filled_by(count, block => "<data {id}.{block}>".pad_end(4096, '~')).join("")
-}
-
-fn generate(edit rng: random.Rng) -> Model {
-  var files = List<ModelFile>(), chosen = List<Text>()
-  has_long_names = rng.chance(0.4)
-  for id in 0..rng.below(9) {
-    var contents = labeled_blocks(id, rng.below(5)), paths = List<Text>()
-    if contents != "" and rng.chance(0.5) { contents.truncate(contents.size - rng.below(4000)) }
-    for link in 0..if rng.chance(0.3) { rng.between(2, 3) } else { 1 } {
-      folder = if rng.chance(0.2) { "" } else { folders[rng.below(folders.size)][..] }
-      name = "name-{id}-{link}".repeat(if has_long_names { rng.between(1, 400) } else { 1 })
-      paths.push("{folder}/{name}")
-    }
-
-    files.push(ModelFile { paths, contents })
-  }
-
-  for _ in 0..rng.between(1, 2) { chosen.push(folders[rng.below(folders.size)]) }
-  shape = Shape {
-    extra_slot_blocks: rng.below(3),
-    slot: rng.below(2),
-    has_neighbors: rng.chance(0.5),
-  }
-
-  Model { files, chosen, shape }
-}
-
-fn Model.paths(self) -> List<Text> { folders + @files.flat_map(file => file.paths) }
-
-const patterns: List<Text> = ["name-1*", "name-2-0", "*-1", "*-0", "a*", "b", "*c", "*", "Name*"]
-
-// No path is both handed over and held back.
-fn Model.hold_things_back(edit self, edit rng: random.Rng) {
-  if rng.chance(0.5) {
-    @chosen.push(if rng.chance(0.3) { "/" } else { "/a" })
-  }
-
-  for path in @paths() + ["/"] {
-    if rng.chance(0.15) and not @chosen.has(path) { @holds.keeps.push(path) }
-  }
-
-  for _ in 0..rng.below(3) { @holds.patterns.push(patterns[rng.below(patterns.size)]) }
-  @holds.keeps_shared = rng.chance(0.5)
-}
-
-fn is_match(pattern: Str, name: Str) -> Bool {
-  (start, some(end)) = pattern.cut('*') else return name == pattern
-  name.strip_prefix(start) is some(rest) and rest.ends_with(end)
-}
-
-fn folder_of(path: Str) -> Str {
-  folder = path.cut_last('/').0
-  if folder == "" { "/" } else { folder }
-}
-
-type Instruction = hand_over | hold_back | nothing
-
-fn Model.nearest_instruction(self, path: Str) -> Instruction {
-  if @chosen.has(path) { return :hand_over }
-  if @holds.keeps.has(path) { return :hold_back }
-  if path == "/" { return :nothing }
-  if @holds.patterns.any(pattern => is_match(pattern, name_in(path))) { return :hold_back }
-  @nearest_instruction(folder_of(path))
-}
-
-fn Model.is_client(self, path: Str) -> Bool {
-  if @holds.keeps_shared and @files.first_where(file => file.paths.has(path)) is some(file) {
-    return file.paths.all(name => @nearest_instruction(name) is :hand_over)
-  }
-
-  @nearest_instruction(path) is :hand_over
-}
-
-// Returns the first held-back name of a file that the client would get, and the client's first.
-fn Model.first_leak(self) -> (Text, Text)? {
-  var leaks = List<(Text, Text)>()
-  for file in @files {
-    for path in file.paths.filter(path => @nearest_instruction(path) is :hold_back) {
-      for other in file.paths.filter(other => @is_client(other)) { leaks.push((path, other)) }
-    }
-  }
-
-  leaks.sorted().first()
-}
-
-fn Model.held_back_section(self) -> List<Text> {
-  paths = @paths().filter(path => not @is_client(path) and @is_client(folder_of(path)))
-  if paths.is_empty() { return [] }
-  lines = paths.map(path => if folders.has(path) { "  {path}/" } else { "  {path}" })
-  ["Held back: {paths.size}"] + lines.sorted()
-}
-
-fn Model.is_on(self, file: ModelFile, client: Bool) -> Bool {
-  file.paths.any(path => @is_client(path) == client)
-}
-
-fn Model.gives_a_file(self) -> Bool { @files.any(file => @is_on(file, true)) }
-
-// Most requests give the client a file, since the rest are refused before there's much to check.
-fn draw_request(holds_back: Bool, edit rng: random.Rng) -> Model {
-  loop {
-    var model = generate(edit rng)
-    if holds_back { model.hold_things_back(edit rng) }
-    if model.gives_a_file() or rng.chance(0.2) { return model }
-  }
-}
-
-fn Model.blocks_on(self, client: Bool) -> Int {
-  @files.filter(file => @is_on(file, client)).sum(file => file.contents.size.ceil_div(4096))
-}
-
-fn Model.folders_on(self, client: Bool) -> List<Text> {
-  own = @paths().filter(path => @is_client(path) == client)
-  folders.filter(folder => own.any(path => path == folder or path.starts_with("{folder}/")))
-}
-
-fn name_in(path: Str) -> Str { path.cut_last('/').1 else "" }
-
-// Returns the blocks of a slot that just holds these files and paths, in a volume of this size.
-fn smallest_slot(files: [ModelFile], paths: [Text], volume_blocks: Int) -> Int {
-  file_bytes = files.sum(file => 12 + 4 * file.contents.size.ceil_div(4096))
-  entry_bytes = 11 + paths.sum(path => 11 + name_in(path).size)
-  (volume_blocks.ceil_div(8) + 8 + file_bytes + entry_bytes).ceil_div(4096)
-}
-
-// No volume here has more blocks than this.
-const most_blocks = 200
-
-fn Model.slot_blocks(self) -> Int {
-  smallest_slot(@files, @paths(), most_blocks) + @shape.extra_slot_blocks
-}
-
-// Returns the blocks that a half of this size needs for its headers and slots.
-fn Model.overhead(self, client: Bool, size: Int) -> Int {
-  if not client { return 2 + 2 * @slot_blocks() }
-  files = @files.filter(file => @is_on(file, true))
-  paths = files.flat_map(file => file.paths).filter(path => @is_client(path))
-  2 + 2 * smallest_slot(files, @folders_on(true) + paths, size)
-}
-
-fn Model.free_on(self, client: Bool, size: Int) -> Int {
-  size - @overhead(client, size) - @blocks_on(client)
-}
-
-fn Model.both_fit(self, at: Int, size: Int) -> Bool {
-  @free_on(false, at) >= 0 and @free_on(true, size - at) >= @client_free
-}
-
-// Returns how many more blocks a volume of this size would need for some boundary to fit.
-fn Model.missing_blocks(self, size: Int) -> Int {
-  for more in 0..most_blocks {
-    for at in 0..=size + more {
-      if @both_fit(at, size + more) { return more }
-    }
-  }
-
-  panic("no volume here is that large")
-}
-
-// Something like a deleted file is left wherever a volume has room for it.
-fn leftovers(blocks: Size) -> List<u8> { copy "<deleted>".pad_end(64).repeat(blocks * 64).bytes }
-
-// Returns a volume with these tables, whose other blocks have leftovers.
-fn lay_out(made: tables.Tables) -> List<u8> {
-  var bytes = leftovers(made.header.blocks)
-  bytes[..8192].copy_from(made.header.encode() + made.header.encode())
-  edit slot = bytes[(2 + made.header.slot * made.header.slot_blocks) * 4096..]
-  slot[..made.header.slot_blocks * 4096].fill(0)
-  slot[..made.bytes.size].copy_from(made.bytes)
-  bytes
-}
-
-fn Model.neighbor(self) -> List<u8> {
-  if not @shape.has_neighbors { return [] }
-  lay_out(tables.encode(catalog.of_paths([], []), 5, 1, 0))
-}
-
-fn Model.volume_option(self) -> Str {
-  if @shape.has_neighbors { "--volume 2" } else { "" }
-}
-
-fn Model.arguments(self) -> Text {
-  var words = @chosen + @holds.keeps.map(path => "--keep {path}")
-  for pattern in @holds.patterns { words.push("--keep-name {pattern}") }
-  if @holds.keeps_shared { words.push("--shared keep") }
-  if @client_free > 0 { words.push("--client-free {@client_free}") }
-  "image {words.join(" ")} {@volume_option()}"
-}
-
-fn Model.split_command(self) -> Text { "split {@arguments()}" }
-
-// Makes an image from a picture of the volume's data blocks, and returns that volume. A digit is
-// the next block of that file, and a dot is a free block.
-fn Model.make_image(self, picture: [u8]) -> List<u8> {
-  data_start = 2 + 2 * @slot_blocks()
-  var files = @files.map(file => {
-    File { size: file.contents.size, checksum: crc.crc32c(0, file.contents), blocks: [] }
-  })
-
-  for i, letter in picture {
-    if letter.to_digit(10) is some(id) { files[id].blocks.push(u32(data_start + i)) }
-  }
-
-  var paths = folders.map(folder => (copy folder[1..], Kind.folder))
-  for id, file in @files {
-    for path in file.paths { paths.push((path[1..], :file(u32(id)))) }
-  }
-
-  contents = catalog.of_paths(files, paths)
-  size = data_start + picture.size
-  var bytes = lay_out(tables.encode(contents, size, @slot_blocks(), @shape.slot))
-  for id, file in files {
-    for i, block in file.blocks {
-      piece = @files[id].contents.bytes[i * 4096..].first_items(4096)
-      bytes[block * 4096..][..4096].fill(0)
-      bytes[block * 4096..][..piece.size].copy_from(piece)
-    }
-  }
-
-  write_file("image", concat([@neighbor(), bytes, @neighbor()]))
-  bytes
-}
-
-fn Model.draw_picture(self, free: Size, edit rng: random.Rng) -> List<u8> {
-  var picture = List<u8>()
-  for id, file in @files {
-    picture.grow_by(file.contents.size.ceil_div(4096), u8('0' + id))
-  }
-
-  rng.shuffle(edit picture)
-
-  // Free blocks that all lie where the client's tables will go leave no holes to swap through.
-  is_gap = rng.chance(0.3)
-  for _ in 0..free {
-    at = if is_gap { min(@blocks_on(false), picture.size) } else { rng.between(0, picture.size) }
-    picture.insert(at, '.')
-  }
-
-  picture
-}
-
-// Returns what lies between the neighbors, which mustn't have changed.
-fn Model.read_volume(self) -> List<u8> {
-  image = read_image()
-  neighbor = @neighbor()
-  expect image.starts_with(neighbor) and image.ends_with(neighbor)
-  copy image[neighbor.size..image.size - neighbor.size]
-}
-
-// Returns the fewest misplaced blocks, and the lowest boundary that has them.
-fn Model.best_boundary(self, image: [u8]) -> (Int, Int)? {
-  size = image.size / 4096
-  var candidates = List<(Int, Int)>()
-  for at in 0..=size {
-    if not @both_fit(at, size) { continue }
-    var misplaced = 0
-    for block in 0..size {
-      for id, file in @files {
-        is_here = image[block * 4096..].starts_with("<data {id}.")
-        if is_here and not @is_on(file, block >= at) { misplaced += 1 }
-      }
-    }
-
-    candidates.push((misplaced, at))
-  }
-
-  candidates.min()
-}
-
-// Reads the free map as FORMAT.md says, and compares it with what the blocks hold.
-fn check_free_map(half: [u8], data_start: Int) {
-  slot_blocks = Int(half.load_le32(12))
-  expect half.load_le32(8) == half.size / 4096 and 2 + 2 * slot_blocks == data_start
-  map = half[(2 + half.load_le32(16) * slot_blocks) * 4096..]
-  for block in 0..half.size / 4096 {
-    bytes = half[block * 4096..][..4096]
-    is_used = block < data_start or bytes.starts_with("<data")
-    expect (map[block / 8] >> (block % 8)) & 1 == Int(is_used)
-    expect is_used or bytes == [u8(0); 4096]
-  }
-}
-
-// Checks one half, cut out as an image of its own.
-fn Model.check_half(self, half: [u8], client: Bool) {
-  write_file("half", half)
-  checked = run_command("check half")
-  expect checked.exit_code == 0 and checked.stdout.contains(" in {@blocks_on(client)} block")
-  free = @free_on(client, half.size / 4096)
-  expect checked.stdout.ends_with(", {free} free\n") and (not client or free >= @client_free)
-  expect not half.contains("<deleted>")
-  check_free_map(half, @overhead(client, half.size / 4096))
-
-  var listing = @folders_on(client).map(folder => "{folder}/")
-  for id, file in @files {
-    if not @is_on(file, client) { expect not half.contains("<data {id}.") }
-    for path in file.paths {
-      if @is_client(path) == client {
-        listing.push("{path}\t{file.contents.size}")
-        expect run_command("cat half {path}").stdout == file.contents
-      } else {
-        expect not half.contains(name_in(path)[..label_size])
-      }
-    }
-  }
-
-  expect run_command("list half").stdout == as_output(listing.sorted())
-}
-
-fn Model.check_split(self, at: Int) {
-  image = @read_volume()
-  @check_half(image[..at * 4096], false)
-  @check_half(image[at * 4096..], true)
-}
+import ./testing/images { lay_out, make_image, neighbor, read_volume }
+import ./testing/model { Holds, Model, ModelFile, Shape, most_blocks }
+import ./testing/outcome { check_split }
+import ./testing/samples { awkward, crowded, draw_picture, draw_request, gridlock, model_of }
 
 test "a split agrees with the model" (seed: u64) with scenarios {
   var rng = random.new(seed)
@@ -364,31 +29,31 @@ test "a split agrees with the model" (seed: u64) with scenarios {
     if rng.chance(0.8) { spare += model.client_free }
   }
 
-  picture = model.draw_picture(model.overhead(true, most_blocks) + copied + spare, edit rng)
+  picture = draw_picture(model, model.overhead(true, most_blocks) + copied + spare, edit rng)
   with_machine(() => {
-    before = model.make_image(picture)
+    before = make_image(model, picture)
     result = run_command(model.split_command())
     if model.first_leak() is some((path, other)) {
       message = "{path} is held back, but the client would get it as {other}"
-      expect result == refused(message) and model.read_volume() == before
+      expect result == refused(message) and read_volume(model) == before
       return
     }
 
     if not model.gives_a_file() {
-      expect result == refused(no_files) and model.read_volume() == before
+      expect result == refused(no_files) and read_volume(model) == before
       return
     }
 
     (misplaced, at) = model.best_boundary(before) else {
       missing = model.missing_blocks(before.size / 4096).with_noun("more block", "more blocks")
       message = "the halves don't both fit: they need {missing}"
-      expect result == refused(message) and model.read_volume() == before
+      expect result == refused(message) and read_volume(model) == before
       return
     }
 
-    after = model.read_volume()
+    after = read_volume(model)
     expect result.exit_code == 0 and after.size == before.size
-    model.check_split(at)
+    check_split(model, at)
 
     arrivals = List.filled_by(after.size / 4096, block => block).count(block => {
       label = after[block * 4096..].first_items(10)
@@ -396,7 +61,7 @@ test "a split agrees with the model" (seed: u64) with scenarios {
     })
 
     lines = result.stdout.lines()
-    expect lines[0] == "Boundary: block {model.neighbor().size / 4096 + at}"
+    expect lines[0] == "Boundary: block {neighbor(model).size / 4096 + at}"
     expect lines[2].ends_with(", {model.free_on(true, after.size / 4096 - at)} free")
     expect lines[3] == "Blocks moved: {arrivals}"
     expect lines[4].ends_with(": {misplaced}") and lines[6].ends_with(": {copied}")
@@ -433,9 +98,9 @@ test "plan prints what split then does, and each move that it lists is made" (se
   if model.first_leak() is not none { model.holds.keeps_shared = true }
   model.client_free = each(0, 7)
   free = model.overhead(true, most_blocks) + model.blocks_on(true) + model.client_free
-  picture = model.draw_picture(free, edit rng)
+  picture = draw_picture(model, free, edit rng)
   with_machine(() => {
-    _ = model.make_image(picture)
+    _ = make_image(model, picture)
     before = read_image()
     planned = run_command("plan {model.arguments()} --moves")
     expect run_command("{model.split_command()} --moves") == planned
@@ -462,9 +127,9 @@ test "plan prints what split then does, and each move that it lists is made" (se
 test "once a split has succeeded, running it again changes nothing" (seed: u64) with scenarios {
   var rng = random.new(seed)
   model = draw_request(each(false, true), edit rng)
-  picture = List.filled(40, u8('.')) + model.draw_picture(0, edit rng) + List.filled(40, u8('.'))
+  picture = List.filled(40, u8('.')) + draw_picture(model, 0, edit rng) + List.filled(40, u8('.'))
   with_machine(() => {
-    _ = model.make_image(picture)
+    _ = make_image(model, picture)
     if run_command(model.split_command()).exit_code != 0 { return }
     after = read_image()
     again = run_command(model.split_command())
@@ -473,28 +138,13 @@ test "once a split has succeeded, running it again changes nothing" (seed: u64) 
   })
 }
 
-// File 0 is the client's, 1 is kept, and 2, if the picture has it, has names on both sides.
-fn model_of(picture: Str, shape: Shape = Shape {}) -> Model {
-  paths: List<List<Text>> = [["/a/name-0-0"], ["/d/name-1-0"], ["/a/name-2-0", "/d/name-2-1"]]
-  files = List.filled_by(3, id => {
-    ModelFile { paths: paths[id], contents: labeled_blocks(id, picture.count("{id}")) }
-  })
-
-  Model { files, chosen: ["/a"], shape }
-}
-
-const gridlock = "000....111"    // Every block has to cross, and only the buffer can start them.
-const crowded = "0.1002.1..1.0"  // Blocks have to be copied, and cleared away for the tables.
-
-const awkward = Shape { extra_slot_blocks: 1, slot: 1, has_neighbors: true }
-
 test "those two volumes split correctly" with scenarios {
   picture = each(gridlock, crowded)
   model = model_of(picture, each(Shape {}, awkward))
   with_machine(() => {
-    (_, at) = model.best_boundary(model.make_image(picture)) else panic("it fits")
+    (_, at) = model.best_boundary(make_image(model, picture)) else panic("it fits")
     expect run_command(model.split_command()).exit_code == 0
-    model.check_split(at)
+    check_split(model, at)
   })
 }
 
@@ -508,11 +158,11 @@ fn nothing_to_finish(volumes: Str) -> Text {
 
 // Goes only by what `resume` says, as a user would. The outcome has to be the same, to the byte, as
 // that of a split that nothing disturbed.
-fn Model.check_recovery(self, picture: Str, disturb: fn()) {
+fn check_recovery(model: Model, picture: Str, disturb: fn()) {
   with_machine(() => {
-    _ = @make_image(picture)
+    _ = make_image(model, picture)
     before = read_image()
-    expect run_command(@split_command()).exit_code == 0
+    expect run_command(model.split_command()).exit_code == 0
     expected = read_image()
 
     write_file("image", before)
@@ -520,14 +170,14 @@ fn Model.check_recovery(self, picture: Str, disturb: fn()) {
     disturb()
     resumed = run_command("resume image")
     expect resumed.exit_code == 0
-    (unsplit, done, number) = if @shape.has_neighbors {
+    (unsplit, done, number) = if model.shape.has_neighbors {
       ("3 volumes", "4 volumes", 2)
     } else {
       ("1 volume", "2 volumes", 1)
     }
 
     if resumed.stdout == nothing_to_finish(unsplit) {
-      expect run_command(@split_command()).exit_code == 0
+      expect run_command(model.split_command()).exit_code == 0
     } else {
       expect resumed.stdout == nothing_to_finish(done)
         or resumed.stdout.ends_with("Finished the split of volume {number}.\n")
@@ -541,7 +191,7 @@ fn Model.check_recovery(self, picture: Str, disturb: fn()) {
 test "a split survives a kill, a power cut or a failing disk at any point" with scenarios {
   picture = each(gridlock, crowded)
   model = model_of(picture, each(Shape {}, awkward))
-  model.check_recovery(picture, () => simulate(() => { _ = run_command(model.split_command()) }))
+  check_recovery(model, picture, () => simulate(() => { _ = run_command(model.split_command()) }))
 }
 
 // The tables take several blocks in each half, so a power cut can leave them half written.
@@ -550,7 +200,7 @@ test "so does one whose tables take several blocks" with scenarios {
   var model = model_of(picture, Shape { slot: each(0, 1) })
   for edit file in model.files { file.paths[0].add("_".repeat(4096)) }
   expect model.slot_blocks() == 4 and model.overhead(true, most_blocks) == 8
-  model.check_recovery(picture, () => simulate(() => { _ = run_command("split image /a") }))
+  check_recovery(model, picture, () => simulate(() => { _ = run_command("split image /a") }))
 }
 
 fn split_until_failure(changes: Int, command: Str = "split image /a") -> CommandResult {
@@ -562,7 +212,7 @@ fn split_until_failure(changes: Int, command: Str = "split image /a") -> Command
 
 test "resume says so when the split that sent you to it hadn't begun" with scenarios {
   with_machine(() => {
-    before = model_of(gridlock).make_image(gridlock)
+    before = make_image(model_of(gridlock), gridlock)
     expect split_until_failure(0).stderr.contains("run `volsplit resume`")
     expect run_command("resume image") == printed(nothing_to_finish("1 volume"))
     expect read_image() == before
@@ -575,7 +225,7 @@ const change_count = 72
 test "so does the resume that follows" with scenarios {
   set_time_limit(120s)
   changes = each(0..change_count)
-  model_of(gridlock).check_recovery(gridlock, () => {
+  check_recovery(model_of(gridlock), gridlock, () => {
     expect split_until_failure(changes).stderr.contains("run `volsplit resume`")
     simulate(() => { _ = run_command("resume image") })
   })
@@ -586,7 +236,7 @@ test "and the resume of a volume that has neighbors and larger slots" with scena
   set_time_limit(120s)
   changes = each(8, 15, 22, 29, 36, 43, 50, 57)
   model = model_of(gridlock, awkward)
-  model.check_recovery(gridlock, () => {
+  check_recovery(model, gridlock, () => {
     expect split_until_failure(changes, model.split_command()).exit_code == 1
     simulate(() => { _ = run_command("resume image") })
   })
@@ -606,13 +256,13 @@ fn holding_back() -> Model {
 test "a split that holds things back survives a kill, a power cut or a failing disk"
     with scenarios {
   model = holding_back()
-  model.check_recovery(crowded, () => simulate(() => { _ = run_command(model.split_command()) }))
+  check_recovery(model, crowded, () => simulate(() => { _ = run_command(model.split_command()) }))
 }
 
 test "resume holds back what the split would have, and reports it" with scenarios {
   model = holding_back()
   with_machine(() => {
-    (_, at) = model.best_boundary(model.make_image(crowded)) else panic("it fits")
+    (_, at) = model.best_boundary(make_image(model, crowded)) else panic("it fits")
     planned = run_command("plan {model.arguments()}").stdout
     expect planned.ends_with("""
       Held back: 4
@@ -624,7 +274,7 @@ test "resume holds back what the split would have, and reports it" with scenario
       """)
     expect split_until_failure(each(12, 20, 28), model.split_command()).exit_code == 1
     expect run_command("resume image").stdout == planned + "Finished the split of volume 1.\n"
-    model.check_split(at)
+    check_split(model, at)
   })
 }
 
@@ -633,26 +283,26 @@ const roomy = "000111........"
 
 test "a split that leaves room survives a kill, a power cut or a failing disk" with scenarios {
   model = Model { ..model_of(roomy, each(Shape {}, awkward)), client_free: 3 }
-  model.check_recovery(roomy, () => simulate(() => { _ = run_command(model.split_command()) }))
+  check_recovery(model, roomy, () => simulate(() => { _ = run_command(model.split_command()) }))
 }
 
 test "resume leaves the room that the split would have, even at the second try" with scenarios {
   model = Model { ..model_of(roomy), client_free: 3 }
   with_machine(() => {
-    (_, at) = model.best_boundary(model.make_image(roomy)) else panic("it fits")
+    (_, at) = model.best_boundary(make_image(model, roomy)) else panic("it fits")
     expect run_command("plan image /a").stdout.lines()[2].ends_with(", 1 free")
     planned = run_command("plan {model.arguments()}").stdout
     expect planned.lines()[2].ends_with(", 3 free")
     expect split_until_failure(each(12, 20, 28), model.split_command()).exit_code == 1
     expect split_until_failure(each(0..12), "resume image").exit_code == 1
     expect run_command("resume image").stdout == planned + "Finished the split of volume 1.\n"
-    model.check_split(at)
+    check_split(model, at)
   })
 }
 
 test "a lost report isn't mistaken for a failed resume" with scenarios {
   with_machine(() => {
-    _ = model_of(gridlock).make_image(gridlock)
+    _ = make_image(model_of(gridlock), gridlock)
     _ = split_until_failure(20)
     expect run_with_output_closed("resume image").starts_with("volsplit: the split is done, but")
     expect run_command("check image").stdout.count(" is sound: ") == 2
@@ -661,7 +311,7 @@ test "a lost report isn't mistaken for a failed resume" with scenarios {
 
 test "a command that can't print says whether it finished a split" with scenarios {
   with_machine(() => {
-    _ = model_of(gridlock).make_image(gridlock)
+    _ = make_image(model_of(gridlock), gridlock)
     _ = split_until_failure(each(0..change_count))
     before = run_command("check image")
     message = run_with_output_closed(each("resume image", "split image /a", "plan image /a"))
@@ -674,7 +324,7 @@ test "a command that can't print says whether it finished a split" with scenario
 test "the splits of two volumes in one image are both resumed" with scenarios {
   model = model_of(gridlock, Shape { slot: 1 })
   with_machine(() => {
-    before = model.make_image(gridlock)
+    before = make_image(model, gridlock)
     _ = run_command("split image /a")
     after = read_image()
 
@@ -690,7 +340,7 @@ test "the splits of two volumes in one image are both resumed" with scenarios {
 test "a command that runs beside a resume comes before it or after it" with scenarios {
   picture = "000........111"
   with_machine(() => {
-    _ = model_of(picture).make_image(picture)
+    _ = make_image(model_of(picture), picture)
     expect split_until_failure(20).exit_code == 1
     check_concurrent("resume image", each("resume image", "split image /d", "check image"))
   })
@@ -698,7 +348,7 @@ test "a command that runs beside a resume comes before it or after it" with scen
 
 test "resume mends either copy of a header" with scenarios {
   with_machine(() => {
-    before = model_of(gridlock).make_image(gridlock)
+    before = make_image(model_of(gridlock), gridlock)
     var image = copy before
     image[each(0, 4096)] ^= 1
     write_file("image", image)
@@ -710,7 +360,7 @@ test "resume mends either copy of a header" with scenarios {
 test "a split is resumed even if an earlier volume's tables are damaged" with scenarios {
   model = model_of(gridlock, awkward)
   with_machine(() => {
-    (_, at) = model.best_boundary(model.make_image(gridlock)) else panic("it fits")
+    (_, at) = model.best_boundary(make_image(model, gridlock)) else panic("it fits")
     var image = read_image()
     image[2 * 4096] ^= 1
     write_file("image", image)
@@ -720,13 +370,13 @@ test "a split is resumed even if an earlier volume's tables are damaged" with sc
     image = read_image()
     image[2 * 4096] ^= 1
     write_file("image", image)
-    model.check_split(at)
+    check_split(model, at)
   })
 }
 
 test "a volume that's half split is refused until it's resumed" with scenarios {
   with_machine(() => {
-    _ = model_of(gridlock).make_image(gridlock)
+    _ = make_image(model_of(gridlock), gridlock)
     planned = run_command("plan image /a").stdout
     expect split_until_failure(20).exit_code == 1
     halfway = read_image()
@@ -753,7 +403,7 @@ fn image_hash() -> Text { codec.hex(sha256.sha256(read_image())[..8]) }
 // The hashes are of the images that volsplit left, halfway and at the end, before it had `--keep`.
 test "a split that an earlier release began is finished as it would have been" with scenarios {
   with_machine(() => {
-    _ = model_of(crowded).make_image(crowded)
+    _ = make_image(model_of(crowded), crowded)
     expect split_until_failure(20).exit_code == 1
     expect image_hash() == "4664f77e81f3d87b"
     expect run_command("resume image").stdout.ends_with("Finished the split of volume 1.\n")
@@ -765,7 +415,7 @@ test "a split that an earlier release began is finished as it would have been" w
 // still began such splits.
 test "a split that gives the client no files is finished, if it has begun" with scenarios {
   with_machine(() => {
-    _ = model_of(gridlock).make_image(gridlock)
+    _ = make_image(model_of(gridlock), gridlock)
     main_host().run_function(() => {
       image = io.open_to_write("image")
       var target = volume.open(image, 0)
@@ -794,7 +444,7 @@ test "a split that gives the client no files is finished, if it has begun" with 
 
 test "a split that was planned differently isn't resumed" with scenarios {
   with_machine(() => {
-    _ = model_of(gridlock).make_image(gridlock)
+    _ = make_image(model_of(gridlock), gridlock)
     _ = split_until_failure(20)
     var image = read_image()
     head = header.decode(image[..4096]) else panic("it has a header")
@@ -808,7 +458,7 @@ test "a split that was planned differently isn't resumed" with scenarios {
 
 test "change_count is right" with scenarios {
   with_machine(() => {
-    _ = model_of(gridlock).make_image(gridlock)
+    _ = make_image(model_of(gridlock), gridlock)
     before = changes_tried()
     _ = run_command("split image /a")
     expect changes_tried() - before == change_count
@@ -911,7 +561,7 @@ fn refused_to_move(block: Int, path: Str) -> CommandResult {
 test "one unreadable block doesn't lock up every file" with scenarios {
   model = model_of(gridlock)
   scenarios.run(main_on_worn_disk, autostart: false, () => {
-    before = model.make_image(gridlock)
+    before = make_image(model, gridlock)
     wear_out([5])
     expect run_command("split image /a") == refused_to_move(5, "/a/name-0-0")
     expect read_image() == before
@@ -927,8 +577,8 @@ fn moving_blocks(report: Str) -> List<Int> {
   })
 }
 
-fn Model.file_at(self, image: [u8], block: Int) -> ModelFile? {
-  for id, file in @files {
+fn file_at(model: Model, image: [u8], block: Int) -> ModelFile? {
+  for id, file in model.files {
     if image[block * 4096..].starts_with("<data {id}.") { return file }
   }
 
@@ -943,13 +593,13 @@ test "a split begins only if it can read what it moves, and other refusals come 
   model = draw_request(each(false, true), edit rng)
   free = model.overhead(true, most_blocks)
     + if rng.chance(0.8) { model.blocks_on(true) } else { -1 }
-  picture = model.draw_picture(free, edit rng)
+  picture = draw_picture(model, free, edit rng)
   scenarios.run(main_on_worn_disk, autostart: false, () => {
-    _ = model.make_image(picture)
+    _ = make_image(model, picture)
     var image = read_image(), bad = List<Int>(), has_bad_tail = false
     odds = [0.05, 0.2, 0.6][rng.below(3)]
     for i, letter in picture {
-      block = model.neighbor().size / 4096 + 2 + 2 * model.slot_blocks() + i
+      block = neighbor(model).size / 4096 + 2 + 2 * model.slot_blocks() + i
       last_byte = block * 4096 + 4095
       is_tail = letter != '.' and image[last_byte] == 0
       if rng.chance(odds) {
@@ -969,7 +619,7 @@ test "a split begins only if it can read what it moves, and other refusals come 
     wear_out(bad)
     result = run_command("{model.split_command()} --moves")
     if moving_blocks(healthy.stdout).first_where(block => bad.has(block)) is some(block) {
-      file = model.file_at(image, block) else panic("only files' blocks move")
+      file = file_at(model, image, block) else panic("only files' blocks move")
       expect file.paths.any(path => result == refused_to_move(block, path))
       expect read_image() == image
     } else if healthy.exit_code == 0 and has_bad_tail {
@@ -984,7 +634,7 @@ test "a block that fails once the split has begun is named, by resume too" with 
   picture = each(gridlock, crowded)
   model = model_of(picture, each(Shape {}, awkward))
   scenarios.run(main_on_worn_disk, autostart: false, () => {
-    (_, at) = model.best_boundary(model.make_image(picture)) else panic("it fits")
+    (_, at) = model.best_boundary(make_image(model, picture)) else panic("it fits")
     wear_out([])
     before = read_image()
     for block in moving_blocks(run_command("plan {model.arguments()} --moves").stdout) {
@@ -997,7 +647,7 @@ test "a block that fails once the split has begun is named, by resume too" with 
 
       wear_out([])
       expect run_command("resume image").exit_code == 0
-      model.check_split(at)
+      check_split(model, at)
     }
   })
 }
@@ -1005,7 +655,7 @@ test "a block that fails once the split has begun is named, by resume too" with 
 // The tables were in block 2, so that's the buffer.
 test "so is a block of the buffer" with scenarios {
   scenarios.run(main_on_worn_disk, autostart: false, () => {
-    _ = model_of(gridlock).make_image(gridlock)
+    _ = make_image(model_of(gridlock), gridlock)
     wear_out([2], after_writes: 1)
     expect run_command("split image /a").stderr.contains("(reading block 2)")
   })
@@ -1013,7 +663,7 @@ test "so is a block of the buffer" with scenarios {
 
 test "check and cat stop at an unreadable block" with scenarios {
   scenarios.run(main_on_worn_disk, autostart: false, () => {
-    _ = model_of(gridlock).make_image(gridlock)
+    _ = make_image(model_of(gridlock), gridlock)
     wear_out([5])
     expect run_command(each("check image", "cat image /a/name-0-0"))
       == refused("image: {disk_error}")
