@@ -5,16 +5,13 @@ import server/scenarios {
   CommandResult, check_concurrent, main_host, power_loss, run_command, write_file,
 }
 import sha256
-import system { Disk, FakeDisk, OpenFile }
-import tasks
-import ./catalog { File }
-import ./main as program
 import ./testing/commands {
   as_output, changes_tried, no_files, printed, read_image, refused, run_with_output_closed,
   with_machine,
 }
-import ./testing/images { lay_out, make_image, neighbor, read_volume }
+import ./testing/images { make_image, neighbor, read_volume }
 import ./testing/model { Holds, Model, ModelFile, Shape, most_blocks }
+import ./testing/moves { blocks_named }
 import ./testing/outcome { check_split }
 import ./testing/samples { awkward, crowded, draw_picture, draw_request, gridlock, model_of }
 
@@ -76,19 +73,6 @@ test "a split agrees with the model" (seed: u64) with scenarios {
       }
     }
   })
-}
-
-// Reads "block 4" or "blocks 5-7", and returns the first and the last.
-fn range_named(words: Str) -> (Int, Int) {
-  (first, last) = (words.trim().cut(' ').1 else "").cut('-')
-  from = first.to_int() else panic("it's a number")
-  to = (last else first).to_int() else panic("it's a number")
-  (from, to)
-}
-
-fn blocks_named(image: [u8], words: Str) -> [u8] {
-  (from, to) = range_named(words)
-  image[from * 4096..(to + 1) * 4096]
 }
 
 test "plan prints what split then does, and each move that it lists is made" (seed: u64)
@@ -462,210 +446,5 @@ test "change_count is right" with scenarios {
     before = changes_tried()
     _ = run_command("split image /a")
     expect changes_tried() - before == change_count
-  })
-}
-
-// Each side has 16 MiB of data, and all of it has to cross. With many free blocks that takes only
-// a few rounds, so holding a round, a file or the free blocks in memory would go over the limit.
-test "a whole split holds only a small buffer of data"
-    with Fs, Disk, FileInfo, FileControl = FakeDisk.new() {
-  set_time_limit(120s)
-  count = 4096
-  files = List.filled_by(2, id => {
-    blocks = List.filled_by(count, i => u32(22 + 2 * id * count + i))
-    File { size: count * 4096, checksum: 0, blocks }
-  })
-
-  contents = catalog.of_paths(files, [("a", :folder), ("a/x", :file(0)), ("y", :file(1))])
-  Fs.files["image"] = lay_out(tables.encode(contents, 22 + 3 * count, 10, 0))
-  moved = tasks.isolated(limits: tasks.Limits { memory: 3 << 20 }, () => {
-    image = io.open_to_write("image")
-    var target = volume.open(image, 0)
-    split(edit target, Request { folders: ["/a"] }, 0).moves.size
-  })
-
-  expect moved == 2 * count
-}
-
-// ## Blocks that can't be read
-
-// Fails each read that touches one of these blocks, once it has seen so many writes.
-type WornDisk { bad_blocks: List<Int>, writes_left: Int }
-
-fn WornDisk.is_unreadable(self, at: Int, size: Size) -> Bool {
-  @writes_left <= 0
-    and @bad_blocks.any(block => at < (block + 1) * 4096 and block * 4096 < at + size)
-}
-
-WornDisk is Disk {
-  forward open,
-    open_like,
-    open_to_change,
-    open_above,
-    save_target,
-    draft,
-    draft_in_turn,
-    draft_like,
-    create_to_replace,
-    publish,
-    copy_range,
-    sync,
-    sync_yielding,
-    resize,
-    reserve,
-    truncate_and_reopen,
-    size,
-    stat_file,
-    lock,
-    is_locked,
-    sync_parent,
-    unlink,
-    keep_open,
-    free_space,
-    close,
-    real_path
-
-  fn read_at(self, f: OpenFile, at: Int, edit into: [u8]) -> Disk.read_at {
-    if @is_unreadable(at, into.size) { :failed(:other) } else { Disk.read_at(f, at, edit into) }
-  }
-
-  fn read_at_yielding(self, f: OpenFile, at: Int, edit into: [u8]) -> Disk.read_at_yielding {
-    if @is_unreadable(at, into.size) { return :failed(:other) }
-    Disk.read_at_yielding(f, at, edit into)
-  }
-
-  fn write_at(edit self, f: OpenFile, at: Int, data: [u8]) -> Disk.write_at {
-    @writes_left -= 1
-    Disk.write_at(f, at, data)
-  }
-}
-
-// Has each later command find these blocks of the image unreadable.
-fn wear_out(blocks: [Int], after_writes: Int = 0) {
-  write_file("wear", ([after_writes] + blocks).map(number => "{number}").join(" "))
-}
-
-fn main_on_worn_disk() -> u8 {
-  wear = io.read_text("wear") catch e { panic("wear_out comes first: {e}") }
-  numbers = wear.words().map(word => word.to_int() else panic("wear_out wrote it"))
-  with Disk = WornDisk { bad_blocks: numbers[1..], writes_left: numbers[0] } { program.main() }
-}
-
-const disk_error = "the system reported an error"
-
-fn refused_to_move(block: Int, path: Str) -> CommandResult {
-  refused("block {block}, of {path}, has to move but can't be read: image: {disk_error}")
-}
-
-// The client's file is in blocks 4-6 of the image, and the one that's kept in 11-13.
-test "one unreadable block doesn't lock up every file" with scenarios {
-  model = model_of(gridlock)
-  scenarios.run(main_on_worn_disk, autostart: false, () => {
-    before = make_image(model, gridlock)
-    wear_out([5])
-    expect run_command("split image /a") == refused_to_move(5, "/a/name-0-0")
-    expect read_image() == before
-    expect run_command("cat image /d/name-1-0").stdout == model.files[1].contents
-  })
-}
-
-// Returns the blocks that a report with --moves says will move, in order.
-fn moving_blocks(report: Str) -> List<Int> {
-  report.lines().filter(line => line.starts_with("  block")).flat_map(line => {
-    (from, to) = range_named(line.cut_text(" to ").0)
-    List.filled_by(to + 1 - from, i => from + i)
-  })
-}
-
-fn file_at(model: Model, image: [u8], block: Int) -> ModelFile? {
-  for id, file in model.files {
-    if image[block * 4096..].starts_with("<data {id}.") { return file }
-  }
-
-  none
-}
-
-// Any data blocks may be unreadable, whether they move, stay or are free. A file's last block is
-// read for its padding, which mustn't hide a stray byte in another, or a lack of room.
-test "a split begins only if it can read what it moves, and other refusals come first" (seed: u64)
-    with scenarios {
-  var rng = random.new(seed)
-  model = draw_request(each(false, true), edit rng)
-  free = model.overhead(true, most_blocks)
-    + if rng.chance(0.8) { model.blocks_on(true) } else { -1 }
-  picture = draw_picture(model, free, edit rng)
-  scenarios.run(main_on_worn_disk, autostart: false, () => {
-    _ = make_image(model, picture)
-    var image = read_image(), bad = List<Int>(), has_bad_tail = false
-    odds = [0.05, 0.2, 0.6][rng.below(3)]
-    for i, letter in picture {
-      block = neighbor(model).size / 4096 + 2 + 2 * model.slot_blocks() + i
-      last_byte = block * 4096 + 4095
-      is_tail = letter != '.' and image[last_byte] == 0
-      if rng.chance(odds) {
-        bad.push(block)
-        has_bad_tail = has_bad_tail or is_tail
-      } else if is_tail and rng.chance(0.1) {
-        image[last_byte] = '?'
-      }
-    }
-
-    write_file("image", image)
-    wear_out([])
-    healthy = run_command("{model.split_command()} --moves")
-    after = read_image()
-
-    write_file("image", image)
-    wear_out(bad)
-    result = run_command("{model.split_command()} --moves")
-    if moving_blocks(healthy.stdout).first_where(block => bad.has(block)) is some(block) {
-      file = file_at(model, image, block) else panic("only files' blocks move")
-      expect file.paths.any(path => result == refused_to_move(block, path))
-      expect read_image() == image
-    } else if healthy.exit_code == 0 and has_bad_tail {
-      expect result == refused("image: {disk_error}") and read_image() == image
-    } else {
-      expect result == healthy and read_image() == after
-    }
-  })
-}
-
-test "a block that fails once the split has begun is named, by resume too" with scenarios {
-  picture = each(gridlock, crowded)
-  model = model_of(picture, each(Shape {}, awkward))
-  scenarios.run(main_on_worn_disk, autostart: false, () => {
-    (_, at) = model.best_boundary(make_image(model, picture)) else panic("it fits")
-    wear_out([])
-    before = read_image()
-    for block in moving_blocks(run_command("plan {model.arguments()} --moves").stdout) {
-      write_file("image", before)
-      message = "image (reading block {block}): {disk_error}"
-      wear_out([block], after_writes: 1)
-      expect run_command(model.split_command())
-        == refused("{message}. Once that's mended, run `volsplit resume`")
-      expect run_command("resume image") == refused(message)
-
-      wear_out([])
-      expect run_command("resume image").exit_code == 0
-      check_split(model, at)
-    }
-  })
-}
-
-// The tables were in block 2, so that's the buffer.
-test "so is a block of the buffer" with scenarios {
-  scenarios.run(main_on_worn_disk, autostart: false, () => {
-    _ = make_image(model_of(gridlock), gridlock)
-    wear_out([2], after_writes: 1)
-    expect run_command("split image /a").stderr.contains("(reading block 2)")
-  })
-}
-
-test "check and cat stop at an unreadable block" with scenarios {
-  scenarios.run(main_on_worn_disk, autostart: false, () => {
-    _ = make_image(model_of(gridlock), gridlock)
-    wear_out([5])
-    expect run_command(each("check image", "cat image /a/name-0-0"))
-      == refused("image: {disk_error}")
   })
 }
