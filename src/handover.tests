@@ -1,26 +1,7 @@
 // Holds things back with the real command.
-import random
 import server/scenarios { run_command, write_file }
-import ./testing/commands {
-  expect_stopped, no_files, printed, read_image, refused, with_image, wrong_command_line,
-}
-
-const acme: List<List<Text>> = [
-  ["TOKEN=1\n", "/acme/.env"],
-  ["orders\n", "/acme/orders"],
-  ["forty percent\n", "/acme/internal/margins"],
-  ["report\n", "/acme/internal/final/report"],
-  ["key\n", "/acme/keys/site.pem"],
-  ["about the key\n", "/acme/site.pem.txt"],
-  ["pay\n", "/office/payroll"],
-  ["mail key\n", "/office/mail.pem"],
-]
-
-const linked: List<List<Text>> = [
-  ["orders\n", "/clients/acme/orders"],
-  ["pay\n", "/office/payroll"],
-  ["a logo\n", "/office/logo", "/clients/acme/logo"],
-]
+import ./testing/commands { expect_stopped, no_files, printed, read_image, refused, with_image }
+import ./testing/trees { acme, linked, six_files }
 
 fn listed(number: Int) -> Text {
   lines =
@@ -53,8 +34,6 @@ test "a --keep that names nothing is refused" with scenarios {
     for path in ["/acme/interal", "/acme/../acme/.env", "/acme/keys/..", "acme/.env/x", "/acme/*"] {
       expect_stopped("/acme --keep {path}", refused("the volume has no file or folder {path}"))
     }
-
-    expect_stopped("/acme --keep ''", wrong_command_line("--keep: can't be empty"))
   })
 }
 
@@ -204,16 +183,6 @@ test "a pattern holds back what it matches outside every FOLDER too" with scenar
   )
 }
 
-test "a pattern that's empty or has a slash is a wrong command line" with scenarios {
-  with_image(acme, 6, () => {
-    expect_stopped("/acme --keep-name ''", wrong_command_line("--keep-name: can't be empty"))
-    expect_stopped(
-      "/acme --keep-name keys/*",
-      wrong_command_line("--keep-name: is for one name, so it can't have a slash"),
-    )
-  })
-}
-
 test "--shared keep holds back the client's names of a shared file, and copies nothing"
     with scenarios {
   with_image(linked, 4, () => {
@@ -240,94 +209,6 @@ test "--shared keep holds back the client's names of a shared file, and copies n
 test "it leaves alone a file whose names all go" with scenarios {
   with_image(linked, 4, () => {
     expect held_back("plan image /clients /office --shared keep") == []
-  })
-}
-
-test "--shared is copy or keep" with scenarios {
-  with_image(linked, 6, () => {
-    expect run_command("plan image /clients --shared copy") == run_command("plan image /clients")
-    expect_stopped(
-      "/clients --shared {each("Keep", "move", "''")}",
-      wrong_command_line("--shared has to be one of copy, keep"),
-    )
-    expect_stopped(
-      "/clients --shared keep --shared copy",
-      wrong_command_line("--shared: can't be both"),
-    )
-  })
-}
-
-test "resume takes no options" with scenarios {
-  with_image(linked, 6, () => {
-    option = each("--keep /office", "--keep-name logo", "--shared keep")
-    expect run_command("resume image {option}").exit_code == 2
-  })
-}
-
-const six_files: List<List<Text>> = [
-  ["orders\n", "/acme/orders"],
-  ["plans\n", "/acme/plans"],
-  ["forty percent\n", "/acme/internal/margins"],
-  ["pay\n", "/acme/hr/pay"],
-  ["", "/beta/empty"],
-  ["ledger\n", "/office/ledger"],
-]
-
-const misplaced_keep = "--keep and --keep-name can't come between IMAGE and a FOLDER: "
-  + "each path or pattern needs its own option"
-
-test "a second path after --keep isn't handed over" with scenarios {
-  with_image(six_files, 40, () => {
-    expect_stopped("/acme --keep /acme/internal /office", wrong_command_line(misplaced_keep))
-    expect_stopped("--keep-name=internal --moves -- /acme", wrong_command_line(misplaced_keep))
-  })
-}
-
-// Each option with its value, which may be joined to it.
-const options: List<Text> = [
-  "--keep /acme/internal",
-  "--keep-name hr",
-  "--shared keep",
-  "--client-free 1",
-  "--volume 1",
-  "--moves",
-]
-
-test "only --keep and --keep-name between IMAGE and a FOLDER make the order matter" (seed: u64)
-    with scenarios {
-  var rng = random.new(seed)
-  folders = ["/acme", "/beta", "/office"].first_items(rng.between(1, 3)).map(path => copy path)
-  chosen = options.filter(_ => rng.chance(0.5))
-
-  // No option can follow a `--`.
-  var words = ["image"] + folders, last_place = words.size
-  if rng.chance(0.3) {
-    last_place = rng.between(0, words.size)
-    words.insert(last_place, "--")
-  }
-
-  for option in chosen {
-    spelled = if rng.chance(0.5) { option.replace(" ", "=") } else { option }
-    words.insert(rng.between(0, last_place), spelled)
-    last_place += 1
-  }
-
-  image_at = words.find("image") else never
-  last_folder_at = words.find_last_where(word => folders.has(word)) else never
-  is_wrong = words[image_at..last_folder_at].any(word => word.starts_with("--keep"))
-  with_image(six_files, 40, () => {
-    before = read_image()
-    expected = if is_wrong {
-      wrong_command_line(misplaced_keep)
-    } else {
-      printed(run_command("plan image {(folders + chosen).join(" ")}").stdout)
-    }
-
-    for command in ["plan", "split"] {
-      expect run_command("{command} {words.join(" ")}") == expected
-    }
-
-    expect (read_image() == before) == is_wrong
   })
 }
 

@@ -1,77 +1,7 @@
-// These tests run the real main on a simulated machine.
-import file_details
-import server/scenarios {
-  CommandResult, check_all_or_nothing, check_concurrent, main_host, read_file_bytes, run_command,
-  start_command, write_file,
-}
-import sim
+// Takes a small volume through each of the real commands.
+import server/scenarios { CommandResult, read_file_bytes, run_command, write_file }
 import ./testing/commands { damaged, read_image, refused, run_with_output_closed, with_tree }
-
-// The logo has two names.
-const two_clients: List<List<Text>> = [
-  ["acme's plan\n".repeat(1000), "/clients/acme/plan"],
-  ["a logo", "/clients/acme/logo", "/logo"],
-  ["", "/clients/zeta/empty"],
-  ["our payroll\n".repeat(1000), "/payroll"],
-]
-
-const whole_listing = """
-  /clients/
-  /clients/acme/
-  /clients/acme/logo\t6
-  /clients/acme/plan\t12000
-  /clients/zeta/
-  /clients/zeta/empty\t0
-  /logo\t6
-  /payroll\t12000
-
-  """
-
-test "a new volume has the folder's paths, and stores a linked file once" with scenarios {
-  with_tree(two_clients, () => {
-    expect run_command("create image tree --free 5 {each("", "--scatter 1")}") == CommandResult {}
-    expect run_command("list image") == CommandResult { stdout: whole_listing }
-    expect read_image().size == (4 + 7 + 5) * 4096
-  })
-}
-
-test "create doesn't replace a file, or follow a link" with scenarios {
-  with_tree(two_clients, () => {
-    write_file("image", "precious")
-    expect run_command("create image tree --free 0") == refused("image: it already exists")
-    expect read_image() == "precious".bytes
-    main_host().run_function(() => file_details.make_symlink("payroll", "tree/link"))
-    expect run_command("create other tree --free 0")
-      == refused("link is neither a regular file nor a folder")
-  })
-}
-
-fn names_here() -> List<Text> { main_host().run_function(() => io.list_names(".")) }
-
-test "create leaves nothing behind if the volume is too large" with scenarios {
-  with_tree(two_clients, () => {
-    before = names_here()
-    expect run_command("create image tree --free 4294967295")
-      == refused("a volume can't have more than 4294967295 blocks")
-    main_host().edit_disk((edit disk) => { disk.free_bytes = 5000 })
-    expect run_command("create image tree --free 0").exit_code == 1
-    expect read_file_bytes("image") is none and names_here() == before
-  })
-}
-
-test "an interrupted create leaves a whole image or none, and can be run again" with scenarios {
-  with_tree(two_clients, () => check_all_or_nothing("create image tree --free 5", reads: [
-    "check image",
-  ]))
-}
-
-test "create refuses a name that no new file can have" with scenarios {
-  with_tree(two_clients, () => {
-    expect run_command("create image/ tree --free 0") == refused("image/: it's a folder")
-    expect run_command("create . tree --free 0") == refused(".: it already exists")
-    expect run_command("create x/image tree --free 0") == refused("x/image: no such file or folder")
-  })
-}
+import ./testing/trees { two_clients }
 
 test "what isn't an image is refused" with scenarios {
   with_tree(two_clients, () => {
@@ -243,68 +173,6 @@ test "a volume is split without touching its neighbors, and a half can be split 
     expect run_command("list image --volume 4").stdout
       == "/clients/\n/clients/zeta/\n/clients/zeta/empty\t0\n"
     expect run_command("check image").stdout.count(" is sound: ") == 5
-  })
-}
-
-test "a command that runs beside a split comes before it or after it" with scenarios {
-  with_tree(two_clients, () => {
-    _ = run_command("create image tree --free 10")
-    check_concurrent("split image /clients/acme", each("split image /clients/zeta", "check image"))
-  })
-}
-
-const create_image = "create image tree --free 10"
-
-// These are all the commands that use an image which is already there.
-const image_commands: List<Text> = [
-  "split image /clients/acme",
-  "plan image /clients/acme",
-  "resume image",
-  "list image",
-  "cat image /payroll",
-  "check image",
-]
-
-// A create that runs out of space has to leave the other command no image to find.
-test "a command that runs beside create comes before it or after it" with scenarios {
-  with_tree(two_clients, () => {
-    if each(false, true) {
-      main_host().edit_disk((edit disk) => { disk.free_bytes = 20_000 })
-    }
-
-    check_concurrent(create_image, each(image_commands + ["create image tree --free 0"]))
-  })
-}
-
-test "until create ends, a command waits or finds no image" with scenarios {
-  with_tree(two_clients, () => {
-    (command, operation) = (each(image_commands), each(1..=50))
-    (created, paused) = sim.pause_at_file_operation(
-      operation,
-      1m,
-      () => run_command(create_image),
-      _ => {
-        process = start_command(command)
-        (process, process.wait_for_exit(5s))
-      },
-    )
-
-    expect created == CommandResult {}
-    if operation == 50 { expect paused is none }  // So no operation was left out.
-    (process, early_exit) = paused else return
-    if early_exit is none {
-      expect process.wait_for_exit(1m) == 0
-    } else {
-      expect process.stderr() == "volsplit: image: no such file or folder\n"
-    }
-  })
-}
-
-test "an empty argument doesn't hand over the root" with scenarios {
-  with_tree(two_clients, () => {
-    _ = run_command("create image tree --free 10")
-    expect run_command("split image ''").exit_code == 2
-    expect run_command("list image").stdout == whole_listing
   })
 }
 

@@ -1,16 +1,7 @@
 // Leaves the client some room, with the real command.
 import server/scenarios { run_command }
-import ./testing/commands { expect_stopped, refused, with_image, wrong_command_line }
-
-// The volume has 4 blocks of headers and tables, the client's 3, the 3 that are kept, and the free.
-const three_each: List<List<Text>> = [
-  ["key\n", "/acme/key"],
-  ["orders\n", "/acme/orders"],
-  ["plans\n", "/acme/plans"],
-  ["ledger\n", "/office/ledger"],
-  ["mail\n", "/office/mail"],
-  ["payroll\n", "/office/payroll"],
-]
+import ./testing/commands { expect_stopped, refused, with_image }
+import ./testing/trees { three_each }
 
 test "room that the client would have anyway changes nothing" with scenarios {
   with_image(three_each, 14, () => {
@@ -75,32 +66,5 @@ test "the blocks that are missing include the room, and the free map that it tak
     expect_stopped("/acme --client-free 11", refused("{no_fit} 1 more block"))
     expect_stopped("/acme --client-free 13", refused("{no_fit} 3 more blocks"))
     expect_stopped("/acme --client-free 4294967295", refused("{no_fit} 4,295,229,445 more blocks"))
-  })
-}
-
-test "the room is one whole number of 32 bits" with scenarios {
-  with_image(three_each, 14, () => {
-    for blocks in ["lots", "''", "1.5", "1e1", "0x5", "1,000", "1_0", "' 5'"] {
-      expect_stopped(
-        "/acme --client-free {blocks}",
-        wrong_command_line("--client-free has to be an integer"),
-      )
-    }
-
-    for blocks in [-1, 4294967296] {
-      expect_stopped(
-        "/acme --client-free {blocks}",
-        wrong_command_line("--client-free must be 0 to 4294967295"),
-      )
-    }
-
-    for (first, second) in [(5, 9), (9, 5), (0, 5)] {
-      expect_stopped(
-        "/acme --client-free {first} --client-free {second}",
-        wrong_command_line("--client-free: can't be two different numbers"),
-      )
-    }
-
-    expect run_command("resume image --client-free 5").exit_code == 2
   })
 }
