@@ -16,6 +16,6 @@ test "a path leads to its own entry" {
   expect catalog.find(each("a/y", "/a/y/", "./a//y")) == 3
 }
 
-test "other paths lead nowhere" {
+test "a path that isn't in the catalog leads nowhere" {
   expect sample().find(each("z", "b/y", "a/z/z", "a/..", "A", "a/y/z")) is none
 }

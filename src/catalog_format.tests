@@ -11,7 +11,7 @@ fn decode_with(index: Size, entry: Entry) -> Catalog {
   decode(encode(contents))
 }
 
-test "the format, worked by hand" {
+test "a catalog's bytes are as worked out by hand from FORMAT.md" {
   bytes = concat([
     [1, 0, 0, 0, 4, 0, 0, 0],
     [1, 16, 0, 0, 0, 0, 0, 0, 9, 0, 0, 0, 7, 0, 0, 0, 5, 0, 0, 0],
@@ -45,21 +45,21 @@ test "a file with no name is refused" {
   expect decode(encode(catalog.of_paths(sample().files, []))) fails :unnamed_file
 }
 
-test "whatever is accepted has just one encoding" (position: u8, byte: u8) {
+test "a catalog that's accepted has just one encoding" (position: u8, byte: u8) {
   var bytes = encode(sample())
   bytes[Int(position) % bytes.size] = byte
   contents = decode(bytes) catch _ { return }
   expect encode(contents) == bytes
 }
 
-test "marks are kept, and take no room" {
+test "the marks of what's handed over read back, and take no more bytes" {
   var contents = sample()
   contents.set_marks([:leaving, :leaving, :unmarked, :unmarked])
   expect decode(encode(contents)) == contents and contents != sample()
   expect encode(contents).size == encode(sample()).size
 }
 
-test "so are those of what's held back, as FORMAT.md numbers them" {
+test "the marks of what's held back read back, and are numbered as in FORMAT.md" {
   var contents = sample()
   contents.set_marks([:leaving, :held_back, :held_back, :unmarked])
   bytes = encode(contents)

@@ -41,7 +41,7 @@ test "with no holes, blocks are swapped through the buffer" {
     == ["3>0", "7>3", "4>7", "8>4", "0>8"]
 }
 
-test "every arrangement of seven blocks, at every boundary" {
+test "every arrangement of seven blocks is exchanged, at every boundary that fits" {
   set_time_limit(120s)
   for code in 0..1 << 14 {
     data = List.filled_by(7, i => Owner.all[(code >> (2 * i)) & 3])
@@ -49,7 +49,11 @@ test "every arrangement of seven blocks, at every boundary" {
   }
 }
 
-test "longer arrangements, with as little room as will do" (seed: u64, size: u8, slack: Bool) {
+test "long arrangements are exchanged with as few free blocks as will do" (
+  seed: u64,
+  size: u8,
+  slack: Bool,
+) {
   var rng = random.new(seed)
   var data = List.filled_by(size, _ => Owner.all[rng.between(1, 3)])
   data.grow_by(data.count(owner => owner is :both) + 2 + Int(slack), :nobody)

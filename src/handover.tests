@@ -37,7 +37,7 @@ test "a --keep that names nothing is refused" with scenarios {
   })
 }
 
-test "so is one that's also a FOLDER" with scenarios {
+test "a --keep that's also a FOLDER is refused" with scenarios {
   with_image(acme, 6, () => {
     message = "is both handed over and held back"
     expect_stopped("/acme /acme/keys --keep acme/keys/", refused("acme/keys/ {message}"))
@@ -61,7 +61,8 @@ test "a held-back file isn't copied to the client under another name" with scena
 }
 
 // The catalog has its shallowest names first, and a listing shows a control character as U+FFFD.
-test "of several such names, the first in list's order are given" with scenarios {
+test "of several held-back names that the client would get, the first in list's order is given"
+    with scenarios {
   files: List<List<Text>> = [
     ["1", "/mine/z", "/theirs/a"],
     ["2", "/mine/\u{1}", "/theirs/b"],
@@ -98,7 +99,7 @@ test "the report ends with each path that stays although its folder goes" with s
   })
 }
 
-test "those paths are shown and ordered as list does it" with scenarios {
+test "held-back paths are shown and ordered as list does it" with scenarios {
   names: List<Text> = ["/c/\u{1}", "/c/a/x", "/c/a.b", "/c/a0", "/c/b", "/c/b c", "/c/ab/x", "/c/z"]
   with_image(names.map(name => ["", name]), 4, () => {
     keeps = "--keep /c/\u{1} --keep /c/a --keep /c/a.b --keep /c/a0 --keep /c/b --keep '/c/b c'"
@@ -206,7 +207,7 @@ test "--shared keep holds back the client's names of a shared file, and copies n
   })
 }
 
-test "it leaves alone a file whose names all go" with scenarios {
+test "--shared keep leaves alone a file whose names all go" with scenarios {
   with_image(linked, 4, () => {
     expect held_back("plan image /clients /office --shared keep") == []
   })

@@ -6,7 +6,7 @@ const sample = Header {
   tables_checksum: 7,
 }
 
-test "the fields are where FORMAT.md says" {
+test "a header's fields are where FORMAT.md says" {
   block = sample.encode()
   expect block.starts_with("VOLSPLT1") and block.size == 4096
   expect [8, 12, 16, 20, 24, 28].map(at => block.load_le32(at)) == [300, 2, 1, 5000, 0, 7]

@@ -58,7 +58,7 @@ test "both halves of a split are sound, and so is a volume whose split was refus
   })
 }
 
-test "damage to one of the owner's files doesn't hide the client's" with scenarios {
+test "damage to one of the owner's files doesn't hide damage to the client's" with scenarios {
   with_handover(() => {
     flip([6, 12, 13])
     expect run_command("check image") == damaged("""
@@ -72,7 +72,7 @@ test "damage to one of the owner's files doesn't hide the client's" with scenari
   })
 }
 
-test "nor does damage to the owner's tables" with scenarios {
+test "damage to the owner's tables doesn't hide damage to the client's files" with scenarios {
   with_handover(() => {
     flip([2, 13])
     expect run_command("check image") == damaged("""
@@ -111,7 +111,7 @@ test "a file that's no image is a damaged volume" with scenarios {
   })
 }
 
-test "a disk error stops it after the earlier volumes' lines, and isn't called damage"
+test "a disk error stops check after the earlier volumes' lines, and isn't called damage"
     with scenarios {
   with_handover(() => {
     flip([6, 12, 13])

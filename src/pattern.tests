@@ -4,7 +4,7 @@ test "a star stands for any run of characters, and the whole name has to match" 
   expect Pattern("a*a").matches("aa") and not Pattern("a*a").matches("a")
 }
 
-test "all else is literal" {
+test "every character of a pattern but a star is literal" {
   text = each("a?", "[ab]", "\{a,b}", "a\\", "\\a", "\\?")
   expect Pattern(text).matches(text) and not Pattern(text).matches(each("a", "ab", "?"))
   expect Pattern("\\*").matches("\\a") and not Pattern("\\*").matches("*")

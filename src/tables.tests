@@ -17,7 +17,7 @@ test "the free map marks the headers, the slots and the files' blocks" {
   expect decode(tables.header, tables.bytes) == with_file_at([9, 5])
 }
 
-test "a changed byte is noticed" {
+test "a changed byte in the tables is noticed" {
   tables = encode(with_file_at([9, 5]), 10, 1, 0)
   for at in 0..tables.bytes.size {
     var bytes = copy tables.bytes
