@@ -1,6 +1,8 @@
 // Takes a small volume through each of the real commands.
 import server/scenarios { CommandResult, read_file_bytes, run_command, write_file }
-import ./testing/commands { damaged, read_image, refused, run_with_output_closed, with_tree }
+import ./testing/commands {
+  damaged, printed, read_image, refused, run_with_output_closed, with_image, with_tree,
+}
 import ./testing/trees { two_clients }
 
 test "what isn't an image is refused" with scenarios {
@@ -201,5 +203,58 @@ test "tables of several blocks count against the free space" with scenarios {
       "volume 1 is sound: blocks 0-14, 3 files in 7 blocks, 0 free",
       "volume 2 is sound: blocks 15-62, 41 files in 40 blocks, 0 free",
     ]
+  })
+}
+
+test "two clients are handed over together, and their volume is then split between them"
+    with scenarios {
+  files: List<List<Text>> = [
+    ["orders\n", "/acme/orders"],
+    ["plans\n", "/acme/plans"],
+    ["beta's notes\n", "/beta/notes"],
+    ["pay\n", "/office/payroll"],
+  ]
+
+  with_image(files, 16, () => {
+    expect run_command("create image tree --free 0") == refused("image: it already exists")
+    expect run_command("split image /acme beta/ /acme --moves") == printed("""
+      Boundary: block 5
+      Volume 1 (kept): blocks 0-4, 1 file in 1 block, 0 free
+      Volume 2 (client): blocks 5-23, 3 files in 3 blocks, 12 free
+      Blocks moved: 4
+        from the wrong side: 2
+        out of the way of the client's tables: 2
+        copied for files with names on both sides: 0
+        blocks 4-6 to blocks 9-11
+        block 7 to block 4
+      Files with names on both sides: 0
+
+      """)
+    expect run_command("split image /beta --volume 2 --moves") == printed("""
+      Boundary: block 11
+      Volume 2 (kept): blocks 5-10, 2 files in 2 blocks, 0 free
+      Volume 3 (client): blocks 11-23, 1 file in 1 block, 8 free
+      Blocks moved: 1
+        from the wrong side: 0
+        out of the way of the client's tables: 1
+        copied for files with names on both sides: 0
+        block 11 to block 15
+      Files with names on both sides: 0
+
+      """)
+
+    // Of two --volumes, the last wins.
+    expect run_command("cat image beta//notes --volume 1 --volume 3") == printed("beta's notes\n")
+    expect run_command("cat image /beta/notes --volume 2")
+      == refused("the volume has no file /beta/notes")
+
+    // A FOLDER that's a file is refused before a --keep that names nothing.
+    expect run_command("plan image /acme/orders --keep /nothing --volume 2")
+      == refused("the volume has no folder /acme/orders")
+    expect run_command("resume image") == printed("""
+      There's no split to finish, and the image has 3 volumes.
+      If a split was interrupted before it began, run it again.
+
+      """)
   })
 }
