@@ -2,6 +2,7 @@
 # Holds back thousands of 20,000 files, by path, by pattern and as shared, and looks for anything of
 # theirs in the client's volume.
 set -eu
+. "$(dirname "$0")/cut_out.inc"
 
 for folder in $(seq 1 100); do
   mkdir -p tree/client/$folder/drafts
@@ -18,16 +19,15 @@ done
 "$PROGRAM" list disk.img > before
 keeps=$(cd tree && printf -- '--keep %s ' client/*/SECRET-path-*)
 "$PROGRAM" split disk.img /client $keeps --keep-name '*-name-*' --keep-name drafts --shared keep \
-  > report
+  > report.txt
 
-grep -qx 'Held back: 3100' report
+grep -qx 'Held back: 3100' report.txt
 grep '^/client/' before | cut -f 1 | grep -E '/drafts/$|/[0-9]+/SECRET' | sed 's/^/  /' > expected
-tail -n 3100 report | cmp - expected
+tail -n 3100 report.txt | cmp - expected
 
-boundary=$(sed -n 's/^Boundary: block //p' report)
-dd if=disk.img of=client.img bs=4096 skip="$boundary" 2> /dev/null
-truncate -s $((boundary * 4096)) disk.img
+cut_out_client > /dev/null
+drop_client
 "$PROGRAM" check disk.img
-"$PROGRAM" check client.img
-if grep -qE 'SECRET|drafts|office' client.img || grep -q theirs disk.img; then exit 1; fi
-{ "$PROGRAM" list disk.img; "$PROGRAM" list client.img; } | LC_ALL=C sort -u | cmp - before
+"$PROGRAM" check acme.img
+if grep -qE 'SECRET|drafts|office' acme.img || grep -q theirs disk.img; then exit 1; fi
+{ "$PROGRAM" list disk.img; "$PROGRAM" list acme.img; } | LC_ALL=C sort -u | cmp - before

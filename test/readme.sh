@@ -1,15 +1,11 @@
 #!/bin/sh
 # Cuts out a client's volume by the very steps that README.md gives.
 set -eu
-
-volsplit() { "$PROGRAM" "$@"; }
-
-# The steps are the paragraph that has the `dd`. They copy from disk.img to acme.img.
-steps=$(awk -v RS= '/ dd if=/' "$(dirname "$0")/../README.md")
+. "$(dirname "$0")/cut_out.inc"
 
 hand_over() {
   volsplit split disk.img "$@" > report.txt
-  eval "$steps"
+  cut_out_client
 }
 
 mkdir -p tree/acme tree/beta tree/office

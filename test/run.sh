@@ -1,6 +1,7 @@
 #!/bin/sh
 # Runs the built program, $PROGRAM, on real files. It starts in an empty folder.
 set -eu
+. "$(dirname "$0")/cut_out.inc"
 
 mkdir -p tree/clients/acme tree/office
 seq 1 50000 > tree/clients/acme/orders
@@ -13,13 +14,12 @@ test "$("$PROGRAM" list disk.img | wc -l)" = 7
 "$PROGRAM" cat disk.img /office/payroll | cmp - tree/office/payroll
 "$PROGRAM" check disk.img
 
-# The image has just these two volumes, so it can be cut in two at the boundary.
-"$PROGRAM" plan disk.img /clients/acme > report
+# Each half has to work with the other one gone.
+"$PROGRAM" plan disk.img /clients/acme > report.txt
 "$PROGRAM" split disk.img /clients/acme > printed
-cmp report printed
-boundary=$(sed -n 's/^Boundary: block //p' report)
-dd if=disk.img of=acme.img bs=4096 skip="$boundary" 2> /dev/null
-truncate -s $((boundary * 4096)) disk.img
+cmp report.txt printed
+cut_out_client > /dev/null
+drop_client
 "$PROGRAM" check disk.img
 "$PROGRAM" check acme.img
 for name in logo payroll; do "$PROGRAM" cat disk.img /office/$name | cmp - tree/office/$name; done
