@@ -7,7 +7,7 @@ import ./layout { block_size }
 import ./padding
 import ./refusal { Refusal }
 import ./report
-import ./volume { Volume }
+import ./volume { Unreadable, Volume }
 
 // Returns every path, in order.
 pub fn listing(source: Volume) -> Text {
@@ -92,7 +92,8 @@ fn examine(source: Volume) -> Findings {
   details.append(report.of_files("contents", contents, wrong))
 
   var stray = List.filled(contents.files.size, false)
-  padding.each_stray(source, contents, file => { stray[file] = true })
+  disk_error = padding.each_stray(source, contents, file => { stray[file] = true })
+  if disk_error is some(cause) { fail cause }
   details.append(report.of_files("padding", contents, stray))
 
   summary = report.of_volume(source.start, source.header, contents)
@@ -106,7 +107,9 @@ fn read_file<E>(source: Volume, file: File, visit: fn([u8]) fails E | io.Error |
     piece = bytes.first_items(file.size - first * block_size)
     checksum = crc.crc32c(checksum, piece)
     visit(piece)
-  })
+  }) catch Unreadable(unreadable) {
+    fail unreadable.cause
+  }
 
   checksum == file.checksum
 }

@@ -13,7 +13,7 @@ import ./plan
 import ./refusal { Refusal }
 import ./report
 import ./split
-import ./volume
+import ./volume { Unreadable }
 
 // Divides a simulated volume into two independent ones, in place.
 type Command =
@@ -167,7 +167,7 @@ fn run(command: Command) {
       image = open_to_read(path.path())
       source = volume.find(image, options.volume)
       whole = handover.mark(source.read_catalog(), options.request(folders))
-      padding.check(source, whole)
+      if padding.check(source, whole) is some(cause) { fail cause }
       planned = plan.make(source.header, whole, options.room())
       unlock_and_print(image, report.of_split(options.volume, source.start, planned, options.moves))
     }
@@ -189,6 +189,7 @@ fn main() -> u8 {
     message = match e {
       Refusal(refusal) => refusal.message()
       Damage(damage) => "the volume is damaged: {damage.message}"
+      Unreadable(unreadable) => unreadable.message()
       io.Error(error) => error.unquoted()
     }
 

@@ -10,34 +10,23 @@ import ./volume { Volume }
 // A last block that its file doesn't fill.
 type Tail { block: u32, used_bytes: Size, file: u32 }
 
-// Zeroing the padding in place isn't an option, as a torn write could take the file's end with it.
-pub fn check(source: Volume, contents: Catalog) {
+// Refuses the first file that has stray bytes, or else returns what each_stray does. Zeroing the
+// padding in place isn't an option, as a torn write could take the file's end with it.
+pub fn check(source: Volume, contents: Catalog) -> io.Error? {
   each_stray(source, contents, file => fail Refusal.wrong_padding(contents.path_of_file(file)))
 }
 
-// Passes on the index of each file that has stray bytes after its end. If a block can't be read, it
-// goes through the rest before it fails, so that this doesn't hide their stray bytes.
+// Passes on the index of each file that has stray bytes after its end. Returns a disk error if that
+// left any file unchecked, so that one bad block doesn't hide the other files' stray bytes.
 pub fn each_stray<E>(
   source: Volume,
   contents: Catalog,
-  visit: fn(u32) fails E | io.Error | Damage,
-) {
+  visit: fn(u32) fails E | Damage,
+) -> io.Error? {
   tails = find_tails(contents)
-  var unread: io.Error? = none
-  source.read_blocks(
-    tails.map(tail => tail.block),
-    (_, cause) => { unread = cause },
-    (first, bytes) => {
-      for i in 0..bytes.size / block_size {
-        tail = tails[first + i]
-        if not is_padded(bytes[i * block_size..][..block_size], tail.used_bytes) {
-          visit(tail.file)
-        }
-      }
-    },
-  )
-
-  if unread is some(cause) { fail cause }
+  source.each_readable(tails.map(tail => tail.block), (i, block) => {
+    if not is_padded(block, tails[i].used_bytes) { visit(tails[i].file) }
+  })
 }
 
 // They're in the volume's order, so that neighbors are read together.

@@ -27,7 +27,7 @@ test "one stray byte is found, in the padding of any file" {
     image.write_at(block_of(i) * block_size, "x".repeat(size_of(i)))
   }
 
-  expect check(volume.open(image, 0), contents) succeeds
+  expect check(volume.open(image, 0), contents) is none
 
   file = each(1, 2, 39, 40, file_count - 1)
   image.write_at(block_of(file) * block_size + each(size_of(file), block_size - 1), [1])

@@ -12,12 +12,12 @@ import ./plan { Plan }
 import ./refusal { Refusal }
 import ./rehearsal { can_be_interrupted }
 import ./tables
-import ./volume { Volume }
+import ./volume { Unreadable, Volume }
 
 pub fn split(edit target: Volume, request: Request, client_free: BlockCount) -> Plan {
   // Nothing is written until the paths have been found and the plan has been made and rehearsed.
   claim before io.File.write_at(_, _, _) { handover.mark returned _ and plan.make returned _ }
-  claim before io.File.write_at(_, _, _) { padding.check returned _ }
+  claim before io.File.write_at(_, _, _) { padding.check returned none }
   claim before io.File.write_at(_, _, _) {
     any plan.make returned made { refuse_unreadable(_, _, made) returned _ }
   }
@@ -35,15 +35,14 @@ pub fn split(edit target: Volume, request: Request, client_free: BlockCount) -> 
   whole = handover.mark(target.read_catalog(), request)
 
   // A last block that can't be read may be one that has to move, which only the plan can tell.
-  var unread: io.Error? = none
-  padding.check(target, whole) catch io.Error(cause) { unread = cause }
+  padding_error = padding.check(target, whole)
 
   // The plan is made from just what the volume will record, so that `resume` makes the same one.
   head = target.header
   marked = tables.encode(whole, head.blocks, head.slot_blocks, head.spare_slot())
   planned = plan.make(marked.header, whole, client_free)
   refuse_unreadable(target, whole, planned)
-  if unread is some(cause) { fail cause }
+  if padding_error is some(cause) { fail cause }
   progress = Progress { rounds_done: 0, plan_checksum: checksum_of(planned), client_free }
 
   {
@@ -51,8 +50,12 @@ pub fn split(edit target: Volume, request: Request, client_free: BlockCount) -> 
     target.write_slot(marked.header.slot, marked.bytes)
     target.commit(Header { ..marked.header, phase: :exchanging(progress) })
     carry_on(edit target, planned, progress)
-  } catch io.Error(cause) {
-    fail Refusal.cut_short(cause.unquoted())
+  } catch e {
+    match e {
+      io.Error(cause) => fail Refusal.cut_short(cause.unquoted())
+      Unreadable(unreadable) => fail Refusal.cut_short(unreadable.message())
+      Damage(damage) => fail damage
+    }
   }
 
   planned
@@ -62,15 +65,10 @@ pub fn split(edit target: Volume, request: Request, client_free: BlockCount) -> 
 fn refuse_unreadable(source: Volume, whole: Catalog, planned: Plan) {
   var blocks = planned.moves.map(move => move.from)
   blocks.sort_by_int(block => Int(block))
-  source.read_blocks(
-    blocks,
-    (block, cause) => {
-      index = whole.files.find_where(file => file.blocks.has(u32(block)))
-      path = whole.path_of_file(u32(index else panic("only files' blocks move")))
-      fail Refusal.unreadable(source.start + block, path, cause.unquoted())
-    },
-    (_, _) => {},
-  )
+  bad = source.first_unreadable(blocks) else return
+  index = whole.files.find_where(file => file.blocks.has(u32(bad.block - source.start)))
+  path = whole.path_of_file(u32(index else panic("only files' blocks move")))
+  fail Refusal.unreadable(bad.block, path, bad.cause.unquoted())
 }
 
 // Finishes a split, if one was interrupted. Returns its plan, unless that had been wiped.
@@ -146,15 +144,9 @@ fn move_blocks(target: Volume, round: Round) {
   proved require can_be_interrupted(round, target.header)
 
   destinations = round.map(move => move.to)
-  target.read_blocks(
-    round.map(move => move.from),
-    (block, cause) => {
-      fail io.Error { ..cause, path: "{cause.path} (reading block {target.start + block})" }
-    },
-    (first, bytes) => {
-      target.write_blocks(destinations[first..first + bytes.size / block_size], bytes)
-    },
-  )
+  target.read_blocks(round.map(move => move.from), (first, bytes) => {
+    target.write_blocks(destinations[first..first + bytes.size / block_size], bytes)
+  })
 }
 
 // Free blocks are erased on both sides, since they may hold what the other side left there.

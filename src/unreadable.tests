@@ -1,7 +1,7 @@
 // Runs the real commands on volumes that have blocks which can't be read.
 import random
 import server/scenarios { CommandResult, run_command, write_file }
-import ./testing/commands { read_image, refused }
+import ./testing/commands { expect_stopped, read_image, refused }
 import ./testing/images { make_image, neighbor }
 import ./testing/model { Model, ModelFile, Shape, most_blocks }
 import ./testing/moves { moving_blocks }
@@ -115,5 +115,28 @@ test "check and cat stop at an unreadable block" with scenarios {
     wear_out([5])
     expect run_command(each("check image", "cat image /a/name-0-0"))
       == refused("image: {disk_error}")
+  })
+}
+
+// The client's file ends in block 6, and the one that's kept in 13. Stray bytes come first for
+// both.
+test "an unreadable last block stops plan before a lack of room does, and split after it"
+    with scenarios {
+  var model = Model { ..model_of(gridlock), client_free: 1 }
+  for edit file in model.files[..2] { file.contents.truncate(3 * 4096 - 1) }
+  with_worn_disk(() => {
+    _ = make_image(model, gridlock)
+    wear_out([6])
+    expect run_command("plan {model.arguments()}") == refused("image: {disk_error}")
+    expect run_command(model.split_command())
+      == refused("the halves don't both fit: they need 1 more block")
+
+    var image = read_image()
+    image[14 * 4096 - 1] = '?'
+    write_file("image", image)
+    expect_stopped(
+      "/a",
+      refused("the volume is damaged: the last block of /d/name-1-0 isn't padded with zeros"),
+    )
   })
 }

@@ -13,6 +13,13 @@ pub const buffer_blocks = 256
 // start is the block of the image at which the volume begins. Other numbers are the volume's own.
 pub data Volume { image: read io.File, start: Size, header: Header }
 
+// A block that gives a disk error when it's read by itself. It's numbered from the image's start.
+pub data Unreadable { block: Int, cause: io.Error }
+
+pub fn Unreadable.message(self) -> Text {
+  "{@cause.path} (reading block {@block}): {@cause.reason}"
+}
+
 pub fn open(image: io.File, start: Size) -> Volume {
   for copy_at in start..start + layout.header_blocks {
     block = image.read_exact(copy_at * block_size, block_size) else break
@@ -86,59 +93,102 @@ fn run_end(blocks: [u32], from: Size) -> Size {
   end
 }
 
-pub fn stop_reading(_block: Int, cause: io.Error) { fail cause }
+fn buffer_for(blocks: [u32]) -> List<u8> {
+  List.filled(min(blocks.size, buffer_blocks) * block_size, u8(0))
+}
 
 // Passes on the blocks' contents in order, a buffer at a time, with the index of its first block.
-// A block with a disk error goes to on_unreadable, and is passed on as zeros unless that fails.
+// Fails with Unreadable at the first block that can't be read.
 pub fn Volume.read_blocks<E>(
   self,
   blocks: [u32],
-  on_unreadable: fn(Int, io.Error) fails E | io.Error | Damage = stop_reading,
-  visit: fn(Size, [u8]) fails E | io.Error | Damage,
+  visit: fn(Size, [u8]) fails E | Unreadable | io.Error | Damage,
 ) {
-  var buffer = List.filled(min(blocks.size, buffer_blocks) * block_size, u8(0))
+  var buffer = buffer_for(blocks)
   for first in 0..blocks.size by buffer_blocks {
     batch = blocks[first..].first_items(buffer_blocks)
-    var at: Size = 0
-    while at < batch.size {
-      end = run_end(batch, at)
-      edit run = buffer[at * block_size..end * block_size]
-      @read_run(batch[at], edit run) catch io.Error(cause) {
-        @find_unreadable(batch[at], edit run, cause, on_unreadable)
-      }
-
-      at = end
-    }
-
+    @read_batch(batch, edit buffer, unreadable => fail unreadable)
     visit(first, buffer[..batch.size * block_size])
   }
 }
 
-// Reading this run has failed, so its blocks are read singly to learn which are at fault.
-fn Volume.find_unreadable<E>(
-  self,
-  first: Int,
-  edit run: [u8],
-  cause: io.Error,
-  on_unreadable: fn(Int, io.Error) fails E | io.Error | Damage,
-) {
-  if run.size == block_size {
-    run.fill(0)
-    on_unreadable(first, cause)
-    return
-  }
-
-  var has_found_any = false
-  for i in 0..run.size / block_size {
-    edit block = run[i * block_size..][..block_size]
-    @read_run(first + i, edit block) catch io.Error(own) {
-      has_found_any = true
-      block.fill(0)
-      on_unreadable(first + i, own)
+pub fn Volume.first_unreadable(self, blocks: [u32]) -> Unreadable? {
+  var buffer = buffer_for(blocks)
+  for batch in blocks.chunks(buffer_blocks) {
+    @read_batch(batch, edit buffer, unreadable => fail unreadable) catch Unreadable(found) {
+      return found
     }
   }
 
-  if not has_found_any { fail cause }
+  none
+}
+
+// Passes on each block that can be read, with its index. If any was left out, this returns the last
+// disk error. It stops at an error that no one block is at fault for.
+pub fn Volume.each_readable<E>(
+  self,
+  blocks: [u32],
+  visit: fn(Size, [u8]) fails E | Damage,
+) -> io.Error? {
+  var buffer = buffer_for(blocks), last_error: io.Error? = none
+  for first in 0..blocks.size by buffer_blocks {
+    batch = blocks[first..].first_items(buffer_blocks)
+    var left_out = List<Int>()
+    @read_batch(batch, edit buffer, unreadable => {
+      left_out.push(unreadable.block - @start)
+      last_error = unreadable.cause
+    }) catch io.Error(cause) {
+      return cause
+    }
+
+    for i, block in batch {
+      if not left_out.has(block) { visit(first + i, buffer[i * block_size..][..block_size]) }
+    }
+  }
+
+  last_error
+}
+
+// Reads neighbors together. If that fails, they're read singly to learn which are at fault, and if
+// none is, this fails with the disk's error.
+fn Volume.read_batch<E>(
+  self,
+  batch: [u32],
+  edit buffer: [u8],
+  on_unreadable: fn(Unreadable) fails E | io.Error | Damage,
+) {
+  var at: Size = 0
+  while at < batch.size {
+    end = run_end(batch, at)
+    edit run = buffer[at * block_size..end * block_size]
+    @read_run(batch[at], edit run) catch io.Error(cause) {
+      if end == at + 1 {
+        on_unreadable(Unreadable { block: @start + batch[at], cause })
+      } else if @read_singly(batch[at], edit run, on_unreadable) {
+        fail cause
+      }
+    }
+
+    at = end
+  }
+}
+
+// Returns whether every block was read.
+fn Volume.read_singly<E>(
+  self,
+  first: Int,
+  edit run: [u8],
+  on_unreadable: fn(Unreadable) fails E | io.Error | Damage,
+) -> Bool {
+  var has_read_all = true
+  for i in 0..run.size / block_size {
+    @read_run(first + i, edit run[i * block_size..][..block_size]) catch io.Error(cause) {
+      has_read_all = false
+      on_unreadable(Unreadable { block: @start + first + i, cause })
+    }
+  }
+
+  has_read_all
 }
 
 pub fn Volume.write_blocks(self, blocks: [u32], bytes: [u8]) {
@@ -153,7 +203,7 @@ pub fn Volume.write_blocks(self, blocks: [u32], bytes: [u8]) {
 }
 
 pub fn Volume.erase(self, blocks: [u32]) {
-  zeros = List.filled(min(blocks.size, buffer_blocks) * block_size, u8(0))
+  zeros = buffer_for(blocks)
   for batch in blocks.chunks(buffer_blocks) {
     @write_blocks(batch, zeros[..batch.size * block_size])
   }
