@@ -7,9 +7,8 @@ import ./damage { Damage }
 import ./handover { Request, Sharing }
 import ./inspect
 import ./layout { BlockCount }
-import ./padding
 import ./pattern { Pattern }
-import ./plan
+import ./preflight
 import ./refusal { Refusal }
 import ./report
 import ./split
@@ -166,9 +165,7 @@ fn run(command: Command) {
     :plan(path, folders, options) => {
       image = open_to_read(path.path())
       source = volume.find(image, options.volume)
-      whole = handover.mark(source.read_catalog(), options.request(folders))
-      if padding.check(source, whole) is some(cause) { fail cause }
-      planned = plan.make(source.header, whole, options.room())
+      planned = preflight.approve(source, options.request(folders), options.room(), :plan).planned
       unlock_and_print(image, report.of_split(options.volume, source.start, planned, options.moves))
     }
     :list(path, choice) => {

@@ -1,7 +1,6 @@
 // Carries out a plan on the image, in steps that can each be done again. FORMAT.md lists them.
 import crc
 import io
-import ./catalog { Catalog }
 import ./damage { Damage }
 import ./exchange { Round }
 import ./handover { Request }
@@ -9,6 +8,7 @@ import ./header { Header, Progress }
 import ./layout { BlockCount, block_size }
 import ./padding
 import ./plan { Plan }
+import ./preflight { Approved }
 import ./refusal { Refusal }
 import ./rehearsal { can_be_interrupted }
 import ./tables
@@ -19,7 +19,7 @@ pub fn split(edit target: Volume, request: Request, client_free: BlockCount) -> 
   claim before io.File.write_at(_, _, _) { handover.mark returned _ and plan.make returned _ }
   claim before io.File.write_at(_, _, _) { padding.check returned none }
   claim before io.File.write_at(_, _, _) {
-    any plan.make returned made { refuse_unreadable(_, _, made) returned _ }
+    any plan.make returned made { preflight.refuse_unreadable(_, _, made) returned _ }
   }
 
   // The plan is for what was asked for, and nothing else.
@@ -32,17 +32,9 @@ pub fn split(edit target: Volume, request: Request, client_free: BlockCount) -> 
   claim before io.File.write_at(_, at, bytes) { (old target).covers(at, bytes.size) }
   claim never uses files except [files.read, io.File.write_at, io.File.sync]
 
-  whole = handover.mark(target.read_catalog(), request)
-
-  // A last block that can't be read may be one that has to move, which only the plan can tell.
-  padding_error = padding.check(target, whole)
-
-  // The plan is made from just what the volume will record, so that `resume` makes the same one.
-  head = target.header
-  marked = tables.encode(whole, head.blocks, head.slot_blocks, head.spare_slot())
-  planned = plan.make(marked.header, whole, client_free)
-  refuse_unreadable(target, whole, planned)
-  if padding_error is some(cause) { fail cause }
+  Approved { whole, planned } = preflight.approve(target, request, client_free, :split)
+  head = preflight.once_recorded(target.header)
+  marked = tables.encode(whole, head.blocks, head.slot_blocks, head.slot)
   progress = Progress { rounds_done: 0, plan_checksum: checksum_of(planned), client_free }
 
   {
@@ -59,16 +51,6 @@ pub fn split(edit target: Volume, request: Request, client_free: BlockCount) -> 
   }
 
   planned
-}
-
-// A split that has begun can't be abandoned, so such a block would lock up every file.
-fn refuse_unreadable(source: Volume, whole: Catalog, planned: Plan) {
-  var blocks = planned.moves.map(move => move.from)
-  blocks.sort_by_int(block => Int(block))
-  bad = source.first_unreadable(blocks) else return
-  index = whole.files.find_where(file => file.blocks.has(u32(bad.block - source.start)))
-  path = whole.path_of_file(u32(index else panic("only files' blocks move")))
-  fail Refusal.unreadable(bad.block, path, bad.cause.unquoted())
 }
 
 // Finishes a split, if one was interrupted. Returns its plan, unless that had been wiped.
