@@ -135,3 +135,14 @@ test "only --keep and --keep-name between IMAGE and a FOLDER make the order matt
     expect (read_image() == before) == is_wrong
   })
 }
+
+test has_misplaced_keep {
+  ["split", "image", "--keep", "/a", "-3"]                  => true
+  ["split", "image", "--keep", "/a", "-"]                   => true
+  ["split", "image", "--keep=/a", "--moves", "/b"]          => true
+  ["split", "image", "--keep=/a", "--", "--moves"]          => true
+  ["split", "image", "/b", "--keep", "/a", "--"]            => false
+  ["split", "image", "/b", "--keep", "-3", "--volume", "1"] => false
+  ["split", "--volume", "1", "--keep", "/a", "image", "/b"] => false
+  ["split", "image", "--", "--keep", "/a", "/b"]            => false
+}
