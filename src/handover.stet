@@ -2,9 +2,9 @@
 part proofs/handover
 
 import ./catalog { Catalog, Entry, Mark, is_tree, is_well_formed, names_in, names_to, nearest_mark }
+import ./listing
 import ./pattern { Pattern }
 import ./refusal { Refusal }
-import ./report
 import ./sides
 
 // What's done with a file that would have names on both sides.
@@ -255,11 +255,11 @@ fn refuse_leaks(whole: Catalog) {
 
   nearest = whole.nearest_marks()
   is_going = files_named(whole, nearest.map(mark => mark is :leaving))
-  held = first_listed(whole, i => {
+  held = listing.first_where(whole, i => {
     nearest[i] is :held_back and whole.entries[i].kind is :file(file) and is_going[file]
   }) else return
 
-  other = first_listed(whole, i => {
+  other = listing.first_where(whole, i => {
     nearest[i] is :leaving and whole.entries[i].kind == whole.entries[held].kind
   }) else panic("the file has a name that's going")
 
@@ -322,20 +322,4 @@ fn files_named(whole: Catalog, is_flagged: [Bool]) -> List<Bool> {
   }
 
   is_named
-}
-
-// Returns the first entry, in `list`'s order, whose index passes the test.
-fn first_listed(whole: Catalog, is_wanted: pure fn(Size) -> Bool) -> Size? {
-  claim if result is some(index) {
-    index < whole.entries.size and is_wanted(index)
-  } else {
-    every i in 0..whole.entries.size { not is_wanted(i) }
-  }
-
-  var wanted = List<Size>()
-  for i in 0..whole.entries.size {
-    if is_wanted(i) { wanted.push(i) }
-  }
-
-  wanted.min_by(i => report.listing_line(whole, i))
 }

@@ -9,15 +9,6 @@ import ./refusal { Refusal }
 import ./report
 import ./volume { Unreadable, Volume }
 
-// Returns every path, in order.
-pub fn listing(source: Volume) -> Text {
-  contents = source.read_catalog()
-  var lines = List<Text>()
-  for index in 1..contents.entries.size { lines.push(report.listing_line(contents, index)) }
-  lines.sort()
-  lines.join("")
-}
-
 pub fn print_file(source: Volume, path: Str) {
   contents = source.read_catalog()
   index = contents.find(path) else fail Refusal.no_such_file(path)

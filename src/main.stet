@@ -6,6 +6,7 @@ import ./command_line { Command }
 import ./create
 import ./damage { Damage }
 import ./inspect
+import ./listing
 import ./preflight
 import ./refusal { Refusal }
 import ./report
@@ -73,7 +74,7 @@ fn run(command: Command) {
     }
     :list(path, choice) => {
       image = open_to_read(path.path())
-      unlock_and_print(image, inspect.listing(volume.find(image, choice.volume)))
+      unlock_and_print(image, listing.of(volume.find(image, choice.volume).read_catalog()))
     }
     :cat(path, file, choice) => {
       image = open_to_read(path.path())

@@ -8,7 +8,7 @@ import ./header { Header, Slot }
 import ./layout { BlockCount, Load }
 import ./refusal { Refusal }
 import ./rehearsal
-import ./sides { Division, SharedFile }
+import ./sides { Division, HeldBack, SharedFile }
 import ./tables { Tables }
 
 pub data Half { tables: Tables, contents: Catalog }
@@ -22,7 +22,7 @@ pub data Plan {
   displaced: Size,    // the client's blocks that lay where its headers and tables go
   copied: Size,       // the blocks of files that have names on both sides
   shared: List<SharedFile>,
-  held_back: List<Text>,  // the paths that stay although their folders go
+  held_back: List<HeldBack>,
 }
 
 // These are written from FORMAT.md. The kept half goes on using the old volume's slots, and the

@@ -7,7 +7,6 @@ import ./layout { BlockCount }
 import ./padding
 import ./plan { Plan }
 import ./refusal { Refusal }
-import ./rehearsal { can_be_interrupted }
 import ./volume { Volume }
 
 // The command that's asking.

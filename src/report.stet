@@ -1,24 +1,16 @@
 // What the user is told about volumes and splits. Blocks are numbered from the image's start.
-import printf
 import ./catalog { Catalog }
 import ./exchange { Move }
 import ./header { Header }
+import ./listing
 import ./plan { Plan }
+import ./sides { HeldBack }
 
 pub fn of_volume(start: Size, head: Header, contents: Catalog) -> Text {
   used = contents.data_blocks()
   free = head.blocks - head.data_start() - used
   files = contents.files.size.with_noun("file", "files")
   "{block_range(start, head.blocks)}, {files} in {used.with_noun("block", "blocks")}, {free} free"
-}
-
-// A folder has a slash after it, and a file has its size. A listing is these lines, sorted.
-pub fn listing_line(contents: Catalog, index: Size) -> Text {
-  path = printf.replace_control_chars(contents.path(index))
-  match contents.entries[index].kind {
-    :file(file) => "{path}\t{contents.files[file].size}\n"
-    :folder => "{path}/\n"
-  }
 }
 
 // Returns a line for every name of each file that's flagged, shown and ordered as in a listing.
@@ -32,7 +24,7 @@ pub fn of_files(label: Str, contents: Catalog, is_flagged: [Bool]) -> List<Text>
   var lines = List<Text>()
   for index, entry in contents.entries {
     if entry.kind is :file(file) and is_flagged[file] {
-      lines.push("{label}: {printf.replace_control_chars(contents.path(index))}")
+      lines.push("{label}: {listing.show(contents.path(index))}")
     }
   }
 
@@ -58,10 +50,8 @@ pub fn of_split(number: Int, start: Size, split: Plan, lists_moves: Bool) -> Tex
   text.add("Files with names on both sides: {split.shared.size}\n")
   for i, file in split.shared {
     text.add("  file {i + 1}\n")
-    for path in file.kept_paths { text.add("    kept: {printf.replace_control_chars(path)}\n") }
-    for path in file.client_paths {
-      text.add("    client: {printf.replace_control_chars(path)}\n")
-    }
+    for path in file.kept_paths { text.add("    kept: {listing.show(path)}\n") }
+    for path in file.client_paths { text.add("    client: {listing.show(path)}\n") }
   }
 
   if not split.held_back.is_empty() { add_held_back(edit text, split.held_back) }
@@ -84,8 +74,8 @@ pub fn of_nothing_to_finish(volumes: Int) -> Text {
 }
 
 // The paths are shown and ordered as in a listing.
-fn add_held_back(edit text: Text, paths: [Text]) {
-  var lines = paths.map(path => printf.replace_control_chars(path))
+fn add_held_back(edit text: Text, paths: [HeldBack]) {
+  var lines = paths.map(held => listing.show(held.path, held.is_folder))
   lines.sort()
   text.add("Held back: {lines.size}\n")
   for line in lines { text.add("  {line}\n") }

@@ -27,13 +27,16 @@ fn Owner.with_side(self, is_client: Bool) -> Owner {
 // A file that has names on both sides.
 pub data SharedFile { kept_paths: List<Text> = [], client_paths: List<Text> = [] }
 
+// A path that stays although the folder it's in goes.
+pub data HeldBack { path: Text, is_folder: Bool }
+
 // The two catalogs still have the whole volume's block numbers. owners has an item for each block.
 pub data Division {
   kept: Catalog,
   client: Catalog,
   owners: List<Owner>,
   shared: List<SharedFile>,
-  held_back: List<Text>,
+  held_back: List<HeldBack>,
 }
 
 pub spec fn is_assigned_to_client(whole: Catalog, index: Int) -> Bool {
@@ -179,12 +182,11 @@ fn shared_files(whole: Catalog, is_client: [Bool], file_owners: [Owner]) -> List
   by_file.values()
 }
 
-// Returns each path that stays although the folder it's in goes. A folder has a slash after it.
-fn held_back_paths(whole: Catalog, is_client: [Bool]) -> List<Text> {
-  var paths = List<Text>()
+fn held_back_paths(whole: Catalog, is_client: [Bool]) -> List<HeldBack> {
+  var paths = List<HeldBack>()
   for i, entry in whole.entries {
     if is_client[i] or not is_client[entry.parent] { continue }
-    paths.push(if entry.kind is :folder { "{whole.path(i)}/" } else { whole.path(i) })
+    paths.push(HeldBack { path: whole.path(i), is_folder: entry.kind is :folder })
   }
 
   paths
