@@ -16,9 +16,9 @@ import ./layout
 
 const file_kind = 0
 const folder_kind = 1
-const leaving_kind = 2
-const held_folder_kind = 3
-const held_file_kind = 4
+const leaving_folder_kind = 2
+const held_back_folder_kind = 3
+const held_back_file_kind = 4
 
 // ## The bytes of each part, by FORMAT.md
 
@@ -96,11 +96,11 @@ fn put_entry(edit bytes: List<u8>, entry: Entry) {
   claim bytes.size == old bytes.size + 11 + entry.name.size
 
   (kind, file): (u8, u32) = match (entry.kind, entry.mark) {
-    (:file(index), :held_back) => (held_file_kind, index)
+    (:file(index), :held_back) => (held_back_file_kind, index)
     (:file(index), _) => (file_kind, index)
     (:folder, :unmarked) => (folder_kind, 0)
-    (:folder, :leaving) => (leaving_kind, 0)
-    (:folder, :held_back) => (held_folder_kind, 0)
+    (:folder, :leaving) => (leaving_folder_kind, 0)
+    (:folder, :held_back) => (held_back_folder_kind, 0)
   }
 
   bytes.put_le32(entry.parent)
@@ -277,10 +277,10 @@ fn read_entry(edit input: Cursor) -> Entry {
   file = input.le32()
   (kind, mark): (Kind, Mark) = match code {
     catalog_format.file_kind => (:file(file), :unmarked)
-    catalog_format.held_file_kind => (:file(file), :held_back)
+    catalog_format.held_back_file_kind => (:file(file), :held_back)
     catalog_format.folder_kind if file == 0 => (:folder, :unmarked)
-    catalog_format.leaving_kind if file == 0 => (:folder, :leaving)
-    catalog_format.held_folder_kind if file == 0 => (:folder, :held_back)
+    catalog_format.leaving_folder_kind if file == 0 => (:folder, :leaving)
+    catalog_format.held_back_folder_kind if file == 0 => (:folder, :held_back)
     else => fail Damage.bad_kind
   }
 

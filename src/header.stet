@@ -5,16 +5,29 @@ import crc
 import ./layout { BlockCount, block_size }
 
 const magic = "VOLSPLT1"
+
+const blocks_at = 8
+const slot_blocks_at = 12
+const slot_at = 16
+const tables_bytes_at = 20
+const tables_checksum_at = 28
+const phase_at = 32
+const rounds_done_at = 36
+const plan_checksum_at = 40
 const checksum_at = 44
 const client_free_at = 48
 
-// An earlier release refuses this phase. It would rewrite any other header without the client's
-// room, and then no release could finish the split.
-const exchanging_with_room = 3
+const settled_phase = 0
+const exchanging_phase = 1
+const wiping_phase = 2
+
+// An earlier release refuses this phase. It would rewrite any other header without client_free, and
+// then no release could finish the split.
+const exchanging_with_client_free_phase = 3
 
 pub type Slot = Int where 0 <= it <= 1
 
-// client_free is the room that the split was asked to leave, which its plan depends on.
+// client_free is how many free blocks the split was asked to leave, which its plan depends on.
 pub data Progress { rounds_done: u32, plan_checksum: u32, client_free: BlockCount = 0 }
 
 // How far a split has got. The tables only say where the blocks are once it's past :exchanging.
@@ -43,31 +56,36 @@ fn Header.is_possible(self) -> Bool {
 pub fn Header.encode(self) -> List<u8> {
   var block = List.filled(block_size, u8(0))
   block[..magic.size].copy_from(magic)
-  block.store_le32(8, u32(@blocks))
-  block.store_le32(12, u32(@slot_blocks))
-  block.store_le32(16, u32(@slot))
-  block.store_le64(20, u64(@tables_bytes))
-  block.store_le32(28, @tables_checksum)
-  match @phase {
-    :settled => {}
-    :exchanging(progress) => {
-      block.store_le32(32, if progress.client_free == 0 { 1 } else { exchanging_with_room })
-      block.store_le32(36, progress.rounds_done)
-      block.store_le32(40, progress.plan_checksum)
-      block.store_le32(client_free_at, u32(progress.client_free))
-    }
-    :wiping => block.store_le32(32, 2)
+  block.store_le32(blocks_at, u32(@blocks))
+  block.store_le32(slot_blocks_at, u32(@slot_blocks))
+  block.store_le32(slot_at, u32(@slot))
+  block.store_le64(tables_bytes_at, u64(@tables_bytes))
+  block.store_le32(tables_checksum_at, @tables_checksum)
+  block.store_le32(phase_at, number_of(@phase))
+  if @phase is :exchanging(progress) {
+    block.store_le32(rounds_done_at, progress.rounds_done)
+    block.store_le32(plan_checksum_at, progress.plan_checksum)
+    block.store_le32(client_free_at, u32(progress.client_free))
   }
 
   block.store_le32(checksum_at, checksum_of(block))
   block
 }
 
+fn number_of(phase: Phase) -> u32 {
+  match phase {
+    :settled => settled_phase
+    :exchanging(progress) if progress.client_free == 0 => exchanging_phase
+    :exchanging(_) => exchanging_with_client_free_phase
+    :wiping => wiping_phase
+  }
+}
+
 fn checksum_of(block: [u8]) -> u32 {
   require block.size == block_size
 
   checksum = crc.crc32c(0, block[..checksum_at])
-  if block.load_le32(32) != exchanging_with_room { return checksum }
+  if block.load_le32(phase_at) != exchanging_with_client_free_phase { return checksum }
   crc.crc32c(checksum, block[client_free_at..client_free_at + 4])
 }
 
@@ -77,18 +95,22 @@ pub fn decode(block: [u8]) -> Header? {
 
   if block.size != block_size or not block.starts_with(magic) { return none }
   if block.load_le32(checksum_at) != checksum_of(block) { return none }
-  progress = Progress { rounds_done: block.load_le32(36), plan_checksum: block.load_le32(40) }
+  progress = Progress {
+    rounds_done: block.load_le32(rounds_done_at),
+    plan_checksum: block.load_le32(plan_checksum_at),
+  }
+
   header = Header {
-    blocks: block.load_le32(8),
-    slot_blocks: block.load_le32(12),
-    slot: try Slot.of(block.load_le32(16)),
-    tables_bytes: try Size.of(try Int.of(block.load_le64(20))),
-    tables_checksum: block.load_le32(28),
-    phase: match block.load_le32(32) {
-      0 => :settled
-      1 => :exchanging(progress)
-      2 => :wiping
-      header.exchanging_with_room => {
+    blocks: block.load_le32(blocks_at),
+    slot_blocks: block.load_le32(slot_blocks_at),
+    slot: try Slot.of(block.load_le32(slot_at)),
+    tables_bytes: try Size.of(try Int.of(block.load_le64(tables_bytes_at))),
+    tables_checksum: block.load_le32(tables_checksum_at),
+    phase: match block.load_le32(phase_at) {
+      header.settled_phase => :settled
+      header.exchanging_phase => :exchanging(progress)
+      header.wiping_phase => :wiping
+      header.exchanging_with_client_free_phase => {
         :exchanging(Progress { ..progress, client_free: block.load_le32(client_free_at) })
       }
       else => return none

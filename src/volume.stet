@@ -225,7 +225,7 @@ pub fn Volume.read_catalog(self) -> Catalog {
   @read_run(@header.slot_start(@header.slot), edit bytes)
   contents = tables.decode(@header, bytes)
 
-  // These two kinds of entry only exist while a split needs them.
+  // A file or a folder is only marked as held back while a split is exchanging blocks.
   if @header.phase is not :exchanging(_)
       and contents.entries.any(entry => entry.mark is :held_back) {
     fail Damage.bad_kind
