@@ -24,7 +24,7 @@ type NamePattern = Text
 
 // The order of options doesn't matter, so the last of two can't win.
 type Sharings = List<Sharing> where not (it.has(:copy) and it.has(:keep)), "can't be both"
-type Rooms = List<BlockCount> where it.min() == it.max(), "can't be two different numbers"
+type FreeBlockCounts = List<BlockCount> where it.min() == it.max(), "can't be two different numbers"
 
 type VolumeNumber = Int where it >= 1, "starts at 1"
 
@@ -38,7 +38,7 @@ pub data Splitting {
   keep: List<VolumePath>,        // hold back a file or folder
   keep_name: List<NamePattern>,  // hold back each name that matches, where * stands for anything
   shared: Sharings,              // what to do with files on both sides, by default copy
-  client_free: Rooms,            // leave the client at least this many free blocks
+  client_free: FreeBlockCounts,  // leave the client at least this many free blocks
 }
 
 pub data Shape {
@@ -68,7 +68,7 @@ pub fn Splitting.request(self, folders: Folders) -> Request {
   }
 }
 
-pub fn Splitting.room(self) -> BlockCount { @client_free.first() else 0 }
+pub fn Splitting.client_free_blocks(self) -> BlockCount { @client_free.first() else 0 }
 
 pub fn read() -> Command {
   command = cli.read<Command>("volsplit")

@@ -20,14 +20,14 @@ fn exchanging(client_free: BlockCount) -> Header {
   }
 }
 
-test "the client's room has a phase of its own, unless it's 0" {
+test "client_free has a phase of its own, unless it's 0" {
   plain = exchanging(0).encode()
   expect [32, 36, 40, 48].map(at => plain.load_le32(at)) == [1, 8, 9, 0]
   expect plain.load_le32(44) == crc.crc32c(0, plain[..44])
 
-  roomy = exchanging(4294967295).encode()
-  expect [32, 36, 40, 48].map(at => roomy.load_le32(at)) == [3, 8, 9, 4294967295]
-  expect roomy.load_le32(44) == crc.crc32c(0, concat([roomy[..44], roomy[48..52]]))
+  with_free = exchanging(4294967295).encode()
+  expect [32, 36, 40, 48].map(at => with_free.load_le32(at)) == [3, 8, 9, 4294967295]
+  expect with_free.load_le32(44) == crc.crc32c(0, concat([with_free[..44], with_free[48..52]]))
 }
 
 test "a header reads back if it's possible" (header: Header) {

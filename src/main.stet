@@ -62,14 +62,15 @@ fn run(command: Command) {
     :split(path, folders, options) => {
       image = open_to_edit(path.path())
       var target = volume.find(image, options.volume)
-      planned = split.split(edit target, options.request(folders), options.room())
+      planned = split.split(edit target, options.request(folders), options.client_free_blocks())
       report_finished(image, report.of_split(options.volume, target.start, planned, options.moves))
     }
     :resume(path) => resume_all(open_to_edit(path.path()))
     :plan(path, folders, options) => {
       image = open_to_read(path.path())
       source = volume.find(image, options.volume)
-      planned = preflight.approve(source, options.request(folders), options.room(), :plan).planned
+      request = options.request(folders)
+      planned = preflight.approve(source, request, options.client_free_blocks(), :plan).planned
       unlock_and_print(image, report.of_split(options.volume, source.start, planned, options.moves))
     }
     :list(path, choice) => {

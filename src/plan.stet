@@ -1,5 +1,4 @@
-// Works out a whole split from the volume's tables and the client's room, without touching the
-// image.
+// Works out a whole split from the volume's tables and client_free, without touching the image.
 import ./boundary { Boundary, Needs, on_wrong_side }
 import ./catalog { Catalog }
 import ./catalog_format
@@ -167,8 +166,9 @@ fn choose_boundary(
     client: client.with_free(client_free),
   }
 
-  boundary.choose(division.owners, needs)
-    else fail Refusal.no_room(needs.kept_blocks + needs.client.smallest_volume() - head.blocks)
+  boundary.choose(division.owners, needs) else fail Refusal.halves_dont_fit(
+    needs.kept_blocks + needs.client.smallest_volume() - head.blocks
+  )
 }
 
 fn Half.new(

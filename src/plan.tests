@@ -1,9 +1,9 @@
-// Leaves the client some room, with the real command.
+// Leaves the client some free blocks, with the real command.
 import server/scenarios { run_command }
 import ./testing/commands { expect_stopped, refused, with_image }
 import ./testing/trees { three_each }
 
-test "room that the client would have anyway changes nothing" with scenarios {
+test "a --client-free that the client would have anyway changes nothing" with scenarios {
   with_image(three_each, 14, () => {
     option = each("", "--client-free 0", "--client-free 5", "--client-free 7")
     expect run_command("plan image /acme {option}").stdout == """
@@ -20,7 +20,7 @@ test "room that the client would have anyway changes nothing" with scenarios {
   })
 }
 
-test "more room moves the boundary, even if more blocks have to move" with scenarios {
+test "a larger --client-free moves the boundary, even if more blocks have to move" with scenarios {
   with_image(three_each, 14, () => {
     repeated = each("", "--client-free=09")
     expect run_command("plan image /acme --client-free 9 {repeated}").stdout == """
@@ -59,8 +59,9 @@ test "the client can have every spare block, while something is held back" with 
   })
 }
 
-// The largest room makes each of the client's slots 131,081 blocks, for its free map.
-test "the blocks that are missing include the room, and the free map that it takes" with scenarios {
+// The largest number makes each of the client's slots 131,081 blocks, for its free map.
+test "the blocks that are missing include --client-free, and the free map that it takes"
+    with scenarios {
   with_image(three_each, 14, () => {
     no_fit = "the halves don't both fit: they need"
     expect_stopped("/acme --client-free 11", refused("{no_fit} 1 more block"))

@@ -14,7 +14,7 @@ pub type Refusal =
   | wrong_contents(path: Text)
   | wrong_padding(path: Text)
   | damaged_image
-  | no_room(missing_blocks: Int)
+  | halves_dont_fit(missing_blocks: Int)
   | unreadable(block: Int, path: Text, cause: Text)
   | unfinished
   | cut_short(cause: Text)
@@ -42,7 +42,7 @@ pub fn Refusal.message(self) -> Text {
     :unfinished => "a split was interrupted: finish it with `volsplit resume`"
     :cut_short(cause) => "{cause}. Once that's mended, run `volsplit resume`"
     :report_lost(cause) => "the split is done, but its report wasn't printed: {cause}"
-    :no_room(missing) => {
+    :halves_dont_fit(missing) => {
       "the halves don't both fit: they need {missing.with_noun("more block", "more blocks")}"
     }
   }

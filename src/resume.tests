@@ -131,18 +131,21 @@ test "resume holds back what the split would have, and reports it" with scenario
   })
 }
 
-// Without the room, the best boundary here would leave the client just one free block.
-const roomy = "000111........"
+// Without --client-free, the best boundary here would leave the client just one free block.
+const free_at_the_end = "000111........"
 
-test "a split that leaves room survives a kill, a power cut or a failing disk" with scenarios {
-  model = Model { ..model_of(roomy, each(Shape {}, awkward)), client_free: 3 }
-  check_recovery(model, roomy, () => simulate(() => { _ = run_command(model.split_command()) }))
+test "a split with --client-free survives a kill, a power cut or a failing disk" with scenarios {
+  model = Model { ..model_of(free_at_the_end, each(Shape {}, awkward)), client_free: 3 }
+  check_recovery(model, free_at_the_end, () => simulate(() => {
+    _ = run_command(model.split_command())
+  }))
 }
 
-test "resume leaves the room that the split would have, even at the second try" with scenarios {
-  model = Model { ..model_of(roomy), client_free: 3 }
+test "resume leaves the free blocks that the split would have, even at the second try"
+    with scenarios {
+  model = Model { ..model_of(free_at_the_end), client_free: 3 }
   with_machine(() => {
-    (_, at) = model.best_boundary(make_image(model, roomy)) else panic("it fits")
+    (_, at) = model.best_boundary(make_image(model, free_at_the_end)) else panic("it fits")
     expect run_command("plan image /a").stdout.lines()[2].ends_with(", 1 free")
     planned = run_command("plan {model.arguments()}").stdout
     expect planned.lines()[2].ends_with(", 3 free")

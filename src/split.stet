@@ -23,8 +23,8 @@ pub fn split(edit target: Volume, request: Request, client_free: BlockCount) -> 
   }
 
   // The plan is for what was asked for, and nothing else.
-  claim before plan.make(_, contents, room) {
-    room == client_free and handover.mark(_, request) returned contents
+  claim before plan.make(_, contents, free) {
+    free == client_free and handover.mark(_, request) returned contents
   }
 
   claim if succeeds { not result.client.contents.files.is_empty() }

@@ -1,5 +1,5 @@
 #!/bin/sh
-# Gives the client so much room that its free map takes more blocks in each slot.
+# Gives the client so many free blocks that its free map takes more blocks in each slot.
 set -eu
 
 mkdir -p tree/client tree/office
