@@ -16,8 +16,10 @@ pub data Volume { image: read io.File, start: Size, header: Header }
 // A block that gives a disk error when it's read by itself. It's numbered from the image's start.
 pub data Unreadable { block: Int, cause: io.Error }
 
+// The image's name is escaped as it is in any other disk error.
 pub fn Unreadable.message(self) -> Text {
-  "{@cause.path} (reading block {@block}): {@cause.reason}"
+  reason = ": {@cause.reason}"
+  "{@cause.unquoted().trim_suffix(reason)} (reading block {@block}){reason}"
 }
 
 pub fn open(image: io.File, start: Size) -> Volume {

@@ -65,3 +65,8 @@ test "mending a header never risks its only sound copy" {
   reopened = io.open("image")
   expect open(reopened, 3).header.blocks == 8
 }
+
+test "an unreadable block's message escapes the image's name as other disk errors do" {
+  expect Unreadable { block: 7, cause: io.error("a\nb", :denied) }.message()
+    == `a\u{a}b (reading block 7): access is denied`
+}
