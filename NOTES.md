@@ -27,63 +27,87 @@ None.
 12. No command works on an image that `create` is still making.
 
 ## Other rules
-- The client's half is always the upper one, so that mine starts where it did. The other order isn't
-  tried, even where it would move less.
-- Of several equally good boundaries, the lowest is chosen.
+
+### What goes where
+- A FOLDER may be named twice, or inside another, and `/` hands over everything. A path with `..` in
+  it, and a file, are refused.
+- A `--keep` is spelled as a FOLDER is, and may lie outside every FOLDER. A pattern applies to the
+  whole volume, and only `*` is special in it.
 - No path changes, so each volume also has the folders that lead to what it has, with nothing else
   in them. A client's folder that's left empty still goes, along with their files.
-- A folder may be named twice, or inside another, and `/` hands over everything. An empty argument, a
-  path with `..` in it, and a file are refused.
-- A `--keep` is spelled as a FOLDER is, and may lie outside every FOLDER. An empty PATH or PATTERN, a
-  PATTERN with `/` in it, and any other word after `--shared` are a wrong command line.
-- `--shared keep --shared copy` is a wrong command line, and so are two `--client-free`s with
-  different numbers. Either option may be repeated with the same value.
+- Names that share a file within one half still share it afterward.
+- Under `--shared copy`, which is the default, a file with one name held back and another going to
+  the client is refused. Of several such, the refusal gives the first held-back name in `list`'s
+  order, and the first of the client's names for that file.
+- An empty file counts as a file for the client, and a folder doesn't.
+- Of several equally good boundaries, the lowest is chosen.
+- My half keeps all of the old volume's room for tables, however few files it's left with. The
+  client's has two headers, and two slots that are as small as its tables allow.
+
+### The command line
+- An empty FOLDER, PATH or PATTERN, a PATTERN with `/` in it, any word after `--shared` but `copy`
+  or `keep`, and a `--client-free` outside 0 to 4294967295 are a wrong command line.
+- So are `--shared keep --shared copy`, and two `--client-free`s with different numbers. Either
+  option may be repeated with the same value.
+- So is a `--keep` or `--keep-name` between IMAGE and a FOLDER, even if its value is joined by `=`,
+  or the FOLDER follows `--`. The other options may go anywhere.
 - A PATH or PATTERN that starts with a dash is joined to its option, as in `--keep-name=-old*`, so
   that a forgotten value can't swallow the next option.
-- A file with names on both sides is copied to each. Its blocks are reported apart from the
-  misplaced ones, since one copy has to cross wherever the boundary is.
-- If the client would get several held-back names, the refusal gives the first in `list`'s order,
-  and the first of the client's names for that file.
+
+### Refusals
 - Of several reasons to refuse a split, the first of these is given: a missing FOLDER, a missing
   `--keep`, a path that's both, a held-back file that the client would get, no files for the
-  client, stray bytes, no room, an unreadable block that has to move.
-- Of several unreadable blocks that have to move, the refusal gives the lowest. A file's last block
-  that can't be checked for stray bytes stops `plan` with the disk's error, and `split` too if it
-  has none of those reasons to refuse.
+  client, stray bytes, halves that don't fit, an unreadable block that has to move.
+- A refusal for stray bytes names one such file, which `cat` still reads.
+- The number of blocks that the halves lack counts the free blocks that I asked for.
+- Of several unreadable blocks that have to move, the refusal gives the lowest, and a path of its
+  file. A file's last block that can't be checked for stray bytes stops `plan` with the disk's
+  error, before it asks whether the halves fit. It stops `split` if no reason above does.
 - After a disk error in reading several blocks at once, each is read by itself to learn which to
   name. If all of those reads succeed, the command still stops, and names none.
-- The `Held back` section is shown and ordered as `list` does it, and is left out if it's empty.
-- Names that share a file within one half still share it afterward.
-- If the halves don't fit, the message says how many more blocks they need, counting the free
-  blocks that I asked for.
-- Reports number blocks from the start of the image. The client's volume comes right after the kept
-  one, so any later volume's number goes up by one.
-- Until an interrupted split is resumed, every other command refuses that volume and those after it.
-  `resume` prints the report too, unless only the last step was left. It also mends a damaged copy of
-  a header. It doesn't read the tables of a volume that has no split to finish, so damage there is
-  left for `check` to report.
-- A release from before `--client-free` can't resume a split that was given more than 0. It finds no
-  valid header there, and leaves that volume alone.
-- If there's no split to finish, `resume` says so, gives the number of volumes and exits with 0. A
-  split that stopped before its first step was recorded has to be run again.
+
+### Reports
+- Reports and messages number blocks from the start of the image. The client's volume comes right
+  after the kept one, so any later volume's number goes up by one.
+- The blocks of a file with names on both sides are reported apart from the misplaced ones, since
+  one copy has to cross wherever the boundary is.
+- The `Held back` section has each path that stays although the folder it's in goes. It's shown and
+  ordered as `list` does it, and is left out if it's empty.
+- Direction marks in a name are shown as `�` too.
 - If `split` or `resume` finishes a split and can't print, it says that the split is done, and stops
   with exit code 1.
-- A split checks the volume's tables and its files' padding, but not their checksums, which it
-  carries over. So a file that was damaged before is still reported by `check` afterward.
-- Stray bytes after a file's end could be the other side's, so `plan` and `split` refuse the volume,
-  and name one such file. `cat` still reads it, and no command cleans it.
+
+### `resume`
+- Until an interrupted split is resumed, every other command refuses that volume and those after it.
+- `resume` prints the report too, unless only the last step was left.
+- It writes the header of each of the image's volumes again, which mends a damaged copy. It doesn't
+  read the tables of a volume that has no split to finish, so damage there is left for `check`.
+- If there's no split to finish, it gives the number of volumes and exits with 0. A split that
+  stopped before its first step was recorded has to be run again.
+- A release from before `--client-free` can't resume a split that was given more than 0. It finds no
+  valid header there, and leaves that volume alone.
+
+### `check`
+- Each volume gets a line that calls it sound or damaged. After any damage, standard error says `the
+  image is damaged`.
+- Below that line, `header:` is a copy of the header that a reader wouldn't accept. One that's valid
+  but out of date isn't damage. `contents:` is a file that doesn't match its checksum, and
+  `padding:` one with stray bytes after its end. Each of a file's names gets a line, shown and
+  ordered as `list` does it.
+- If a volume's tables can't be accepted, its line gives the reason, and its files go unchecked.
+- `it has no valid header` and `the image ends before it does` are the last line, since no later
+  volume can be found. Any bytes after the last volume are one more volume, with no valid header.
 - The volume at which an unfinished split or a disk error stops `check` gets no line. Standard error
   then has that message alone, even if an earlier volume was damaged.
-- To `check`, any bytes after the last volume are one more volume, with no valid header.
-- `create` makes the image under a hidden name beside IMAGE, `.IMAGE.*.saving~`, and renames it once
-  it's whole. Until `create` ends, other commands find no such file, or wait at the very end. A
-  second `create` of that name waits. One that's killed leaves the hidden file, which the next
-  `create` of that name removes.
-- `create` never replaces a file, keeps hard links, and refuses symbolic links and special files.
-  It doesn't store owners, permissions or times. A name's bytes that aren't UTF-8 are stored as
-  private-use characters, and the commands still take the original name.
-- Listings and reports show such bytes, control characters and direction marks as `�`, so two
-  different names can look alike there.
-- A split writes zeros over every free block, so a sparse image needs disk space for all of them.
+- A split carries its files' checksums over, so a file that was damaged before is still reported
+  afterward.
+
+### `create`, and commands that run at once
+- `create` never replaces a file. A name's bytes that aren't UTF-8 are stored as private-use
+  characters, and the commands still take the original name.
+- It makes the image under a hidden name beside IMAGE, `.IMAGE.*.saving~`, and renames it once it's
+  whole. Until `create` ends, other commands find no such file, or wait at the very end. A second
+  `create` of that name waits. One that's killed leaves the hidden file, which the next `create` of
+  that name removes.
 - A command waits while a split of the same image is running, and a split waits for every other
   command. Only `cat` and `check` keep it waiting while their output is being read.
