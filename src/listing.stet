@@ -4,9 +4,8 @@ import ./catalog { Catalog }
 
 // A folder has a slash after it. Two different paths can be shown alike.
 pub fn show(path: Str, is_folder: Bool = false) -> Text {
-  var shown = printf.replace_control_chars(path)
-  if is_folder { shown.push('/') }
-  shown
+  shown = printf.replace_control_chars(path)
+  if is_folder { "{shown}/" } else { shown }
 }
 
 // Returns a line for every path but the root, in order.
@@ -18,11 +17,10 @@ pub fn of(contents: Catalog) -> Text {
 }
 
 fn line(contents: Catalog, index: Size) -> Text {
-  kind = contents.entries[index].kind
-  path = show(contents.path(index), kind is :folder)
-  match kind {
-    :file(file) => "{path}\t{contents.files[file].size}\n"
-    :folder => "{path}\n"
+  path = contents.path(index)
+  match contents.entries[index].kind {
+    :file(file) => "{show(path)}\t{contents.files[file].size}\n"
+    :folder => "{show(path, is_folder: true)}\n"
   }
 }
 
