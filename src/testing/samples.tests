@@ -1,7 +1,7 @@
 // Volumes and requests to try. A picture shows a volume's data blocks: a digit is the next block of
 // that file, and a dot is a free block.
 import random
-import ./model { Holds, Model, ModelFile, Shape, folders }
+import ./model { Model, ModelFile, Shape, folders }
 
 pub const label_size = "name-0-0".size  // A long name repeats its label.
 
